@@ -1,0 +1,55 @@
+// The part of a vine that can be seen: its stem and its leaves. Both are only ever added to.
+import ./species { Species }
+import ./vector { Vector }
+
+// A vine's newest leaves are next to its tip, and do most of the work of feeding it.
+pub const young_leaves = 8
+const young_worth = 8
+const old_worth = 1
+
+const leaf_radius = 18.0
+const ticks_to_open = 40
+const leaf_spacing = 23.0
+const stalk_length = 20.0
+const node_spacing = 3.0
+
+// A twining stem passes behind its support for half of each turn.
+pub data Node { at: Vector, is_behind: Bool = false }
+
+// `joint` is where the leaf's stalk leaves the stem, and `born` is the tick when it began to open.
+pub data Leaf { joint: Vector, center: Vector, born: Int }
+
+pub data Plant { species: Species, stem: List<Node>, leaves: List<Leaf>, bare_length: F64 = 0.0 }
+
+// A seedling has two leaves, which are already open at sunrise.
+pub fn Plant.new(species: Species, root: Vector) -> Plant {
+  leaves = [-70.0, 70.0].map(lean => {
+    Leaf { joint: root, center: root + Vector.leaning(lean) * stalk_length, born: -ticks_to_open }
+  })
+
+  Plant { species, stem: [Node { at: root }], leaves }
+}
+
+// Lays stem as far as `node`, and opens leaves along it on alternate sides.
+pub fn Plant.extend(edit self, node: Node, tick: Int) {
+  step = node.at - @stem[@stem.size - 1].at
+  if step.length() < node_spacing { return }
+  @stem.push(node)
+  @bare_length += step.length()
+  if @bare_length < leaf_spacing { return }
+
+  @bare_length -= leaf_spacing
+  side = if @leaves.size % 2 == 0 { 1.0 } else { -1.0 }
+  center = node.at + step.turned_left().with_length(stalk_length) * side
+  @leaves.push(Leaf { joint: node.at, center, born: tick })
+}
+
+pub fn Plant.is_young(self, leaf_index: Int) -> Bool { leaf_index >= @leaves.size - young_leaves }
+
+pub fn Plant.worth(self, leaf_index: Int) -> u8 {
+  if @is_young(leaf_index) { young_worth } else { old_worth }
+}
+
+pub fn Leaf.radius(self, tick: Int) -> F64 {
+  leaf_radius * (F64(tick - @born) / F64(ticks_to_open)).clamp(0.1, 1.0)
+}
