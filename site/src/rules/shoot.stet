@@ -1,0 +1,103 @@
+// What one unit of growth does to a vine. It circles until it catches a support, sends its stem
+// across the gap, twines to the support's end, and then circles again.
+import ./courtyard
+import ./plant { Node, Plant }
+import ./species { Species }
+import ./support { Support }
+import ./sweep { Forecast, Hold, Sweep, touched, within_reach }
+import ./vector { Vector }
+
+// A stem with nothing to lean on has to be stouter, so a unit makes less of it.
+pub const crossing_stride = 0.2
+const coil_width = 4.5
+const coil_turn = 0.21
+
+pub type Activity = circling | crossing | twining
+
+pub type Shoot {
+  pub readonly plant: Plant,
+  pub readonly activity: Activity = :twining,
+  pub readonly sweep: Sweep = Sweep {},
+  // The furthest place that the vine is holding, and the place that it's twining toward.
+  pub readonly hold: Hold,
+  pub readonly goal: Vector,
+  // The thin, bare end of the vine runs from `stem_end` to `tip`.
+  pub readonly stem_end: Vector,
+  pub readonly tip: Vector,
+  pub readonly catches: Int = 0,
+  pub readonly units_grown: Int = 0,
+  coil_angle: F64 = 0.0,
+}
+
+// A seedling starts at the foot of the cane in its pot.
+pub fn Shoot.new(species: Species, trellis: [Support]) -> Shoot {
+  claim result.units_grown == 0 and result.plant.species == species
+
+  root = courtyard.pot(species)
+  hold = Hold { support: Int(species), at: root }
+  goal = trellis[hold.support].top
+  Shoot { plant: Plant(species, root), hold, goal, stem_end: root, tip: root }
+}
+
+// This is all the say that anyone has over a vine, whether it's the player's or a rival.
+pub data Controls { sweep: Sweep = Sweep {}, lets_go: Bool = false }
+
+pub spec fn has_same_shape(one: Shoot, other: Shoot) -> Bool {
+  identical(one.plant, other.plant)
+    and identical(one.tip, other.tip)
+    and identical(one.stem_end, other.stem_end)
+}
+
+// A vine that lets go while it's crossing a gap still has to finish crossing.
+pub fn Shoot.steer(edit self, controls: Controls) {
+  claim has_same_shape(self, old self) and @units_grown == old @units_grown
+
+  @sweep = controls.sweep
+  if controls.lets_go { @goal = @hold.at }
+}
+
+pub fn Shoot.grow_one_unit(edit self, trellis: [Support], tick: Int) {
+  claim @units_grown == old @units_grown + 1 and @plant.species == old @plant.species
+
+  @units_grown += 1
+  match @activity {
+    :circling => @circle(trellis)
+    :crossing => @cross(tick)
+    :twining => @twine(trellis, tick)
+  }
+}
+
+// What this sweep would catch, if the tip began to circle now or went on circling.
+pub fn Shoot.forecast(self, sweep: Sweep, trellis: [Support]) -> Forecast? {
+  sweep.forecast(@hold, @tip, trellis)
+}
+
+fn Shoot.circle(edit self, trellis: [Support]) {
+  @tip = @sweep.circle(@hold.at).carry(@tip)
+  caught = touched(@tip, @hold, within_reach(@hold, trellis), trellis) else return
+  @hold = caught
+  @tip = caught.at
+  @goal = trellis[caught.support].end_for(@sweep.lean)
+  @catches += 1
+  @activity = :crossing
+}
+
+fn Shoot.cross(edit self, tick: Int) {
+  @stem_end = @stem_end.toward(@hold.at, crossing_stride)
+  @plant.extend(Node { at: @stem_end }, tick)
+  if @stem_end == @hold.at {
+    @coil_angle = 0.0
+    @activity = :twining
+  }
+}
+
+fn Shoot.twine(edit self, trellis: [Support], tick: Int) {
+  stride = trellis[@hold.support].kind.stride
+  @coil_angle += stride * coil_turn
+  coil = (@goal - @hold.at).turned_left().with_length(coil_width) * @coil_angle.sin()
+  @hold.at = @hold.at.toward(@goal, stride)
+  @stem_end = @hold.at + coil
+  @tip = @hold.at
+  @plant.extend(Node { at: @stem_end, is_behind: @coil_angle.cos() < 0.0 }, tick)
+  if @hold.at == @goal { @activity = :circling }
+}

@@ -1,0 +1,43 @@
+// A shoot and the ledger that pays for it. No other file can change either.
+import ./ledger { Ledger, light_per_unit }
+import ./shoot { Activity, Controls, Shoot, has_same_shape }
+import ./species { Species }
+import ./support { Support }
+
+// The most units that a vine can spend in a tick. Circling is slow, so a vine in the sun saves up
+// while it circles, and then sprints until its savings are gone.
+table top_pace(activity: Activity) -> Size {
+  :circling             => 1
+  :crossing or :twining => 6
+}
+
+pub type Vine { pub readonly shoot: Shoot, pub readonly ledger: Ledger }
+  // Each unit that the shoot has grown is in the ledger, and was paid for in light.
+  claim @shoot.units_grown == @ledger.spent
+  claim @shoot.units_grown * light_per_unit <= @ledger.light
+
+pub fn Vine.new(species: Species, trellis: [Support]) -> Vine {
+  claim result.ledger.light == 0 and result.species() == species
+
+  Vine { shoot: Shoot(species, trellis), ledger: Ledger() }
+}
+
+pub fn Vine.species(self) -> Species { @shoot.plant.species }
+
+// Lives through one tick, in which the leaves gathered this much light.
+pub fn Vine.advance(edit self, light: Int, controls: Controls, trellis: [Support], tick: Int) {
+  require light >= 0
+  claim @ledger.light == old @ledger.light + light and @species() == old @species()
+
+  // It grows as fast as it can afford to, up to its top pace.
+  spec affordable = (old @ledger.light + light) / light_per_unit - old @ledger.spent
+  claim @ledger.spent == old @ledger.spent + min(affordable, top_pace(old @shoot.activity))
+
+  // However it's steered, a vine that can't afford a unit stays exactly where it is.
+  claim if affordable == 0 { has_same_shape(@shoot, old @shoot) }
+
+  @shoot.steer(controls)
+  @ledger.gather(light)
+  units = @ledger.spend(top_pace(@shoot.activity))
+  for _ in 0..units { @shoot.grow_one_unit(trellis, tick) }
+}
