@@ -1,0 +1,86 @@
+// Four vines on one wall, from sunrise until they've all reached the sun patch or the sun has set.
+import ./courtyard
+import ./daylight { Daylight, Sun }
+import ./rays { Blade, harvest, is_first_met, ray_count }
+import ./shoot { Controls }
+import ./species { Species }
+import ./support { Support }
+import ./trellis
+import ./vine { Vine }
+
+pub type Race {
+  pub readonly trellis: List<Support>,
+  pub readonly tick: Int = 0,
+  // These are in the order of the species.
+  pub readonly vines: List<Vine>,
+  pub readonly daylight: Daylight,
+  // The tick when each vine reached the sun patch, for those that have.
+  pub readonly arrivals: Map<Species, Int> = Map(),
+}
+  // The light is never out of date. Each ray stops at the first of the leaves that there are now.
+  claim @daylight.stops.size == ray_count
+  claim every ray in 0..ray_count {
+    is_first_met(ray, @daylight.stops[ray], all_blades(@vines, @tick))
+  }
+
+pub fn Race.new(wall_number: Int) -> Race {
+  claim every vine in result.vines { vine.ledger.light == 0 }
+
+  supports = trellis.build(wall_number)
+  vines = Species.all.map(species => Vine(species, supports))
+  Race { trellis: supports, vines, daylight: shine(vines, 0) }
+}
+
+fn all_blades(vines: [Vine], tick: Int) -> List<Blade> {
+  vines.flat_map(vine => Sun(tick).blades(vine.shoot.plant))
+}
+
+fn shine(vines: [Vine], tick: Int) -> Daylight { Daylight(Sun(tick), all_blades(vines, tick)) }
+
+pub fn Race.vine(self, species: Species) -> read Vine { @vines[Int(species)] }
+
+pub fn Race.has_arrived(self, species: Species) -> Bool { @arrivals.has(species) }
+
+pub fn Race.is_over(self) -> Bool { @tick >= courtyard.sunset or @arrivals.size == @vines.size }
+
+// Moves on by one tick, given each vine's controls. A vine that has arrived rests, though its
+// leaves still cast shade.
+pub fn Race.advance(edit self, controls: [Controls]) {
+  require controls.size == @vines.size
+  claim @vines.size == old @vines.size
+
+  // A vine that's racing gains just the light of the rays that stopped at its own leaves.
+  claim every index, before in old @vines {
+    @vines[index].ledger.light - before.ledger.light
+      == if old @has_arrived(before.species()) {
+        0
+      } else {
+        harvest(old @daylight.stops, before.species())
+      }
+  }
+
+  for index in 0..@vines.size {
+    species = @vines[index].species()
+    if @arrivals.has(species) { continue }
+    @vines[index].advance(harvest(@daylight.stops, species), controls[index], @trellis, @tick)
+  }
+
+  @tick += 1
+  @daylight = shine(@vines, @tick)
+  for vine in @vines {
+    if courtyard.is_in_patch(vine.shoot.stem_end, @tick) and not @arrivals.has(vine.species()) {
+      @arrivals[vine.species()] = @tick
+    }
+  }
+}
+
+// The vines from first place to last. Those that haven't arrived go by how near they are.
+pub fn Race.standings(self) -> List<Species> {
+  claim is_permutation(result, Species.all)
+
+  Species.all.sorted_by(species => {
+    arrival = @arrivals.get(species)
+    distance = @vine(species).shoot.stem_end.distance_to(courtyard.patch(arrival else @tick))
+    (arrival else Int.max_value(), distance.to_int_clamped())
+  })
+}
