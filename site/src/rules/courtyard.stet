@@ -1,4 +1,4 @@
-// The wall, and the day that passes over it. Time is counted in ticks from sunrise.
+// The wall, and the day that passes over it. Time is counted in ticks from the start of a race.
 import ./species { Species }
 import ./vector { Vector }
 
@@ -7,30 +7,32 @@ pub const height = 1200.0
 pub const middle = Vector { x: width / 2.0, y: height / 2.0 }
 
 pub const ticks_per_second = 60
-pub const sunset = 90 * ticks_per_second
+pub const sunset = 80 * ticks_per_second
 
 pub const patch_level = 60.0
 pub const patch_half_width = 120.0
 pub const patch_half_height = 50.0
 
-const widest_sun_angle = 45.0
-const patch_travel = 400.0
+// A race starts in the morning, and the sun is overhead when it's about half run.
+pub const noon = 24 * ticks_per_second
+const sun_degrees_per_second = 1.0
+const patch_start = 690.0
+const patch_drift_per_second = 4.0
 
 pub fn pot(species: Species) -> Vector {
   Vector { x: 140.0 + 240.0 * F64(Int(species)), y: height - 40.0 }
 }
 
-// This runs from 0 at sunrise to 1 at sunset.
-pub fn day_gone(tick: Int) -> F64 { F64(tick) / F64(sunset) }
+pub fn seconds(ticks: Int) -> F64 { F64(ticks) / F64(ticks_per_second) }
 
-// The direction of the sun, which rises on the left and sets on the right.
+// The direction of the sun, which starts on the left and sets on the right.
 pub fn toward_sun(tick: Int) -> Vector {
-  Vector.leaning((2.0 * day_gone(tick) - 1.0) * widest_sun_angle)
+  Vector.leaning(seconds(tick - noon) * sun_degrees_per_second)
 }
 
 // The middle of the sun patch. Like any light through a gap, it drifts the other way from the sun.
 pub fn patch(tick: Int) -> Vector {
-  Vector { x: middle.x + (0.5 - day_gone(tick)) * patch_travel, y: patch_level }
+  Vector { x: patch_start - seconds(tick) * patch_drift_per_second, y: patch_level }
 }
 
 pub fn is_in_patch(point: Vector, tick: Int) -> Bool {

@@ -1,26 +1,31 @@
 // The light on the wall at one moment. This turns leaves into blades as the sun sees them, and
 // leaves it to rays.stet to say which are fed.
 import ./courtyard
-import ./plant { Plant }
-import ./rays { Blade, ray_count, ray_spacing }
+import ./plant { Plant, young_worth }
+import ./rays { Blade }
 import ./species { Species }
 import ./vector { Vector }
 
-const middle_across = F64(ray_count * ray_spacing / 2)
+// The middle of the wall is in the middle of the rays.
+const half_extent = F64(rays.extent / 2)
 
 pub data Sun { tick: Int, direction: Vector }
 
 pub fn Sun.new(tick: Int) -> Sun { Sun { tick, direction: -courtyard.toward_sun(tick) } }
 
 fn Sun.across(self, point: Vector) -> Int {
-  whole((point - courtyard.middle).dot(@direction.turned_left()) + middle_across)
+  whole((point - courtyard.middle).dot(@direction.turned_left()) + half_extent)
 }
 
-fn Sun.depth(self, point: Vector) -> Int { whole((point - courtyard.middle).dot(@direction)) }
+fn Sun.depth(self, point: Vector) -> Int {
+  whole((point - courtyard.middle).dot(@direction) + half_extent)
+}
 
 // The point on the wall that the sun sees at these measures.
 pub fn Sun.point(self, across: F64, depth: F64) -> Vector {
-  courtyard.middle + @direction.turned_left() * (across - middle_across) + @direction * depth
+  courtyard.middle
+    + @direction.turned_left() * (across - half_extent)
+    + @direction * (depth - half_extent)
 }
 
 fn whole(measure: F64) -> Int { measure.round().to_int_clamped() }
@@ -45,21 +50,30 @@ pub fn Daylight.new(sun: Sun, blades: [Blade]) -> Daylight {
   Daylight { sun, stops: rays.cast(blades) }
 }
 
-// The blade that's fed by the ray nearest to this point, whether it's before the point or beyond.
-pub fn Daylight.stop_near(self, point: Vector) -> Blade? {
-  try @stops.get((@sun.across(point) + ray_spacing / 2).floor_div(ray_spacing))
-}
+// Of the rays through a point, the share that get that far, and the share that go on from there to
+// feed another vine's young leaves.
+pub data Prospect { lit: F64, stolen: F64 }
 
-pub fn Daylight.is_lit(self, point: Vector) -> Bool {
-  blade = @stop_near(point) else return true
-  @sun.depth(point) < blade.depth
+// What a leaf of this vine's would find if it opened at this point.
+pub fn Daylight.prospect(self, point: Vector, owner: Species) -> Prospect {
+  (across, depth) = (@sun.across(point), @sun.depth(point))
+  passing = Blade { owner, across, half_width: rays.lane_width / 2, depth, worth: 0 }.rays()
+  arriving = passing.filter(ray => (@stops[ray]?.depth else Int.max_value()) > depth)
+  stolen = arriving.count(ray => {
+    @stops[ray] is some(fed) and fed.owner != owner and fed.worth == young_worth
+  })
+
+  Prospect { lit: share(arriving.size, passing.size), stolen: share(stolen, passing.size) }
 }
 
 // The share of a blade's rays that reach it, from 0 to 1.
 pub fn Daylight.exposure(self, blade: Blade) -> F64 {
-  (first, end) = blade.rays()
-  if first >= end { return 0.0 }
-  F64(@stops[first..end].count(stop => stop == blade)) / F64(end - first)
+  passing = blade.rays()
+  share(passing.count(ray => @stops[ray] == blade), passing.size)
+}
+
+fn share(part: Int, total: Int) -> F64 {
+  if total == 0 { 0.0 } else { F64(part) / F64(total) }
 }
 
 // The rival that takes the most rays from this plant's young leaves, if it takes a third of them.
@@ -67,8 +81,7 @@ pub fn Daylight.shader_of(self, plant: Plant) -> Species? {
   var wanted = Set<Int>()
   for index, blade in @sun.blades(plant) {
     if not plant.is_young(index) { continue }
-    (first, end) = blade.rays()
-    for ray in first..end { wanted.add(ray) }
+    for ray in blade.rays() { wanted.add(ray) }
   }
 
   var taken = List.filled(Species.all.size, 0)

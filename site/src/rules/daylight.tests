@@ -1,6 +1,6 @@
 import ./plant { Leaf }
 
-const noon = courtyard.sunset / 2
+const noon = courtyard.noon
 
 fn plant_with(species: Species, centers: [(Int, Int)]) -> Plant {
   leaves = centers.map(((x, y)) => {
@@ -15,55 +15,62 @@ fn light_on(plants: [Plant], tick: Int) -> Daylight {
   Daylight(sun, plants.flat_map(plant => sun.blades(plant)))
 }
 
-test "at noon a leaf starves the one under it, and in the morning it doesn't" {
-  (over, under) = (plant_with(:glory, [(500, 300)]), plant_with(:bean, [(500, 600)]))
+test "at noon a leaf shades the one under it, and in the morning it doesn't" {
+  (over, under) = (plant_with(:glory, [(500, 440)]), plant_with(:bean, [(500, 600)]))
   at_noon = light_on([over, under], noon)
-  expect rays.harvest(at_noon.stops, :glory) == 5 * 8
-  expect rays.harvest(at_noon.stops, :bean) == 0
+  expect rays.harvest(at_noon.stops, :glory) == 25 * 12
+  expect rays.harvest(at_noon.stops, :bean) == 10 * 12
   expect at_noon.shader_of(under) == :glory
   expect at_noon.shader_of(over) is none
 
-  at_sunrise = light_on([over, under], 0)
-  expect rays.harvest(at_sunrise.stops, :bean) == 5 * 8
-  expect at_sunrise.shader_of(under) is none
+  in_morning = light_on([over, under], 0)
+  expect rays.harvest(in_morning.stops, :bean) == 25 * 12
+  expect in_morning.shader_of(under) is none
 }
 
 test "shadows fall to the right in the morning, and to the left in the evening" {
-  plants = [plant_with(:glory, [(500, 300)])]
-  (left, right) = (Vector { x: 300.0, y: 500.0 }, Vector { x: 700.0, y: 500.0 })
-  (morning, evening) = (light_on(plants, 0), light_on(plants, courtyard.sunset))
-  expect morning.is_lit(left) and not morning.is_lit(right)
-  expect evening.is_lit(right) and not evening.is_lit(left)
-  expect morning.is_lit(Vector { x: 400.0, y: 200.0 })
+  (tick, side) = each((0, 1.0), (2 * noon, -1.0))
+  light = light_on([plant_with(:glory, [(500, 300)])], tick)
+
+  // The sun is 24 degrees from overhead, and these points are 80 from the leaf.
+  expect light.prospect(Vector { x: 500.0 + 32.5 * side, y: 373.1 }, :bean).lit == 0.2
+  expect light.prospect(Vector { x: 500.0 - 32.5 * side, y: 373.1 }, :bean).lit == 1.0
+}
+
+test "a place just over a leaf would steal its light, unless it's the vine's own" {
+  light = light_on([plant_with(:glory, [(500, 600)])], noon)
+  over = Vector { x: 500.0, y: 520.0 }
+  expect light.prospect(over, :bean) == Prospect { lit: 1.0, stolen: 0.8 }
+  expect light.prospect(over, :glory) == Prospect { lit: 1.0, stolen: 0.0 }
 }
 
 test "only the eight newest leaves earn in full" {
   plant = plant_with(:bean, List.filled_by(10, i => (100 + 80 * i, 600)))
-  expect rays.harvest(light_on([plant], noon).stops, :bean) == 8 * 5 * 8 + 2 * 5
+  expect rays.harvest(light_on([plant], noon).stops, :bean) == 8 * 25 * 12 + 2 * 25
 }
 
 test "a rival counts as shading a vine once it takes a third of the rays" {
   under = plant_with(:bean, [(500, 600)])
-  one_of_five = light_on([under, plant_with(:susan, [(532, 300)])], noon)
-  two_of_five = light_on([under, plant_with(:susan, [(524, 300)])], noon)
+  one_of_five = light_on([under, plant_with(:susan, [(532, 599)])], noon)
+  two_of_five = light_on([under, plant_with(:susan, [(524, 599)])], noon)
   expect one_of_five.shader_of(under) is none
   expect two_of_five.shader_of(under) == :susan
   expect two_of_five.exposure(Sun(noon).blades(under)[0]) == 0.6
 }
 
 test "the rays reach every corner of the wall all day" {
-  plant = plant_with(:bean, [(each(0, 1000), each(0, 1200))])
-  expect rays.harvest(light_on([plant], each(0..=10) * 540).stops, :bean) >= 4 * 8
+  plant = plant_with(:bean, [(each(0, 1000), each(30, 1190))])
+  expect rays.harvest(light_on([plant], each(0..=10) * 480).stops, :bean) >= 20 * 12
 }
 
-// This walks down a ray on the wall itself, so it shares none of the sun's measuring of leaves.
-fn distance_to_first_leaf(start: Vector, direction: Vector, plant: Plant, radius: F64) -> F64 {
+// This follows a ray on the wall itself, so it shares none of the sun's measuring of leaves. Those
+// measures are rounded, so `doubt` says what to make of a leaf that the ray only just meets.
+fn distance_to_first_leaf(start: Vector, direction: Vector, plant: Plant, doubt: F64) -> F64 {
   var nearest = F64.infinity()
   for leaf in plant.leaves {
     distance = (leaf.center - start).dot(direction)
-    if (start + direction * distance).distance_to(leaf.center) <= radius {
-      nearest = min(nearest, distance)
-    }
+    is_in_line = (start + direction * distance).distance_to(leaf.center) <= 18.5 + doubt
+    if is_in_line and 0.5 - doubt <= distance <= 400.5 + doubt { nearest = min(nearest, distance) }
   }
 
   nearest
@@ -71,14 +78,13 @@ fn distance_to_first_leaf(start: Vector, direction: Vector, plant: Plant, radius
 
 test "each ray stops at the first leaf on its line" (places: List<(u8, u8)>, time: u8) {
   plant = plant_with(:bean, places.map(((x, y)) => (400 + Int(x), 400 + Int(y))))
-  light = light_on([plant], Int(time) * 21)
+  light = light_on([plant], Int(time) * 18)
   for ray, stop in light.stops {
-    start = light.sun.point(F64(ray * ray_spacing), -1000.0)
-    traveled = stop.map(blade => F64(blade.depth + 1000)) else F64.infinity()
-
-    // The sun's measures are rounded, so each can be out by a half.
-    soonest = distance_to_first_leaf(start, light.sun.direction, plant, 18.51)
-    latest = distance_to_first_leaf(start, light.sun.direction, plant, 18.49)
+    entry = rays.landing_of(ray) - rays.ray_length
+    start = light.sun.point(F64(rays.across_of(ray)), F64(entry))
+    traveled = stop.map(blade => F64(blade.depth - entry)) else F64.infinity()
+    soonest = distance_to_first_leaf(start, light.sun.direction, plant, 0.01)
+    latest = distance_to_first_leaf(start, light.sun.direction, plant, -0.01)
     expect soonest - 0.51 <= traveled <= latest + 0.51
   }
 }

@@ -1,6 +1,6 @@
 // A vine's account of the light that its leaves have gathered, and the growth that it has bought.
 
-pub const light_per_unit = 100
+pub const light_per_unit = 400
 
 pub type Ledger { pub readonly light: Int, pub readonly spent: Int }
   // Every unit that was spent has been paid for in full, so a part of a unit buys nothing.

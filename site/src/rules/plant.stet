@@ -4,7 +4,7 @@ import ./vector { Vector }
 
 // A vine's newest leaves are next to its tip, and do most of the work of feeding it.
 pub const young_leaves = 8
-const young_worth = 8
+pub const young_worth = 12
 const old_worth = 1
 
 const leaf_radius = 18.0
@@ -21,7 +21,7 @@ pub data Leaf { joint: Vector, center: Vector, born: Int }
 
 pub data Plant { species: Species, stem: List<Node>, leaves: List<Leaf>, bare_length: F64 = 0.0 }
 
-// A seedling has two leaves, which are already open at sunrise.
+// A seedling has two leaves, which are already open when the race starts.
 pub fn Plant.new(species: Species, root: Vector) -> Plant {
   leaves = [-70.0, 70.0].map(lean => {
     Leaf { joint: root, center: root + Vector.leaning(lean) * stalk_length, born: -ticks_to_open }

@@ -1,4 +1,4 @@
-// Four vines on one wall, from sunrise until they've all reached the sun patch or the sun has set.
+// Four vines on one wall, which race until they've all reached the sun patch or the sun has set.
 import ./courtyard
 import ./daylight { Daylight, Sun }
 import ./rays { Blade, harvest, is_first_met, ray_count }

@@ -4,12 +4,12 @@ import ./sweep { Sweep }
 const reach_up = Controls { sweep: Sweep { reach: 150 } }
 const curl_up = Controls { sweep: Sweep { reach: 50, lean: 120 }, lets_go: true }
 
-test "nothing grows before its leaves have earned a unit" {
+test "a seedling's first tick of light buys its first unit" {
   var race = Race(1)
   race.advance([reach_up; 4])
   for vine in race.vines {
-    expect 0 < vine.ledger.light < light_per_unit
-    expect vine.shoot.tip == courtyard.pot(vine.species())
+    expect light_per_unit <= vine.ledger.light < 2 * light_per_unit
+    expect vine.shoot.tip.distance_to(courtyard.pot(vine.species())).is_near(0.26, 0.001)
   }
 }
 
@@ -28,7 +28,7 @@ test "a vine that heads for the patch wins, and then rests until sunset" {
   expect race.tick == courtyard.sunset and race.arrivals.keys() == [:bindweed]
   expect race.vine(:bindweed).ledger.spent == spent_on_arrival
 
-  // The patch ends at 300, and the others are still in their pots at 380, 140 and 860.
+  // The patch ends at 370, and the others are still in their pots at 380, 140 and 860.
   expect race.standings() == [:bindweed, :glory, :bean, :susan]
 }
 

@@ -1,26 +1,66 @@
 // Which leaf each ray of sunlight feeds. Everything here is measured as the sun sees it, in whole
 // numbers: `across` runs from one ray to the next, and `depth` runs along them, away from the sun.
+//
+// The sun is in front of the wall as well as above it. So each ray slants in among the leaves at
+// some depth, and lands on the bricks `ray_length` further on, unless it meets a leaf first. That's
+// why a shadow is darkest just under its leaf, and fades with distance.
 import ./species { Species }
 
-pub const ray_count = 220
-pub const ray_spacing = 8
+pub const lane_width = 8
+pub const ray_length = 400
+const ray_spacing = 80
+
+// The rays fill a square of this size, in lanes that run side by side.
+pub const extent = 1600
+const lane_count = extent / lane_width
+const rays_per_lane = (extent + ray_length) / ray_spacing
+pub const ray_count = lane_count * rays_per_lane
 
 // A leaf turns to face the sun, so to a ray it's a flat blade at one depth. `worth` is the light
 // that its vine gathers from each ray that feeds it.
 pub data Blade { owner: Species, across: Int, half_width: Int, depth: Int, worth: u8 }
 
-spec fn meets(ray: Int, blade: Blade) -> Bool {
-  blade.across - blade.half_width <= ray * ray_spacing <= blade.across + blade.half_width
+pub fn across_of(ray: Int) -> Int { ray / rays_per_lane * lane_width }
+
+// The depth at which a ray lands on the bricks.
+pub fn landing_of(ray: Int) -> Int {
+  ray % rays_per_lane * ray_spacing + stagger(ray / rays_per_lane)
 }
 
-// The rays that would meet this blade if nothing were in the way. The second is one past the last.
-pub fn Blade.rays(self) -> (Int, Int) {
-  claim 0 <= result.0 and result.1 <= ray_count
-  claim every ray in 0..ray_count { (result.0 <= ray < result.1) == meets(ray, self) }
+// Neighboring lanes are out of step, so that a shadow fades smoothly.
+fn stagger(lane: Int) -> Int { lane * 32 % ray_spacing }
 
-  first = (@across - @half_width).ceil_div(ray_spacing)
-  last = (@across + @half_width).floor_div(ray_spacing)
-  (max(first, 0), min(last + 1, ray_count))
+spec fn meets(ray: Int, blade: Blade) -> Bool {
+  blade.across - blade.half_width <= across_of(ray) <= blade.across + blade.half_width
+    and landing_of(ray) - ray_length < blade.depth <= landing_of(ray)
+}
+
+spec fn lists_rays_below(end: Int, listed: [Int], blade: Blade) -> Bool {
+  every ray in 0..min(end, ray_count) {
+    if meets(ray, blade) { listed.has(ray) }
+  }
+}
+
+// The rays that would meet this blade if nothing were in the way.
+pub fn Blade.rays(self) -> List<Int> {
+  claim every ray in result { 0 <= ray < ray_count and meets(ray, self) }
+  claim lists_rays_below(ray_count, result, self)
+
+  var found = List<Int>()
+  first_lane = max((@across - @half_width).ceil_div(lane_width), 0)
+  end_lane = min((@across + @half_width).floor_div(lane_width) + 1, lane_count)
+  for lane in first_lane..end_lane {
+    invariant lists_rays_below(lane * rays_per_lane, found, self)
+
+    first = (@depth - stagger(lane)).ceil_div(ray_spacing)
+    for step in max(first, 0)..min(first + ray_length / ray_spacing, rays_per_lane) {
+      invariant lists_rays_below(lane * rays_per_lane + step, found, self)
+
+      found.push(lane * rays_per_lane + step)
+    }
+  }
+
+  found
 }
 
 // A ray stops at a blade that it meets, and meets none sooner. It only misses if it meets none.
@@ -39,9 +79,19 @@ pub fn cast(blades: [Blade]) -> List<Blade?> {
   claim every ray in 0..ray_count { is_first_met(ray, result[ray], blades) }
 
   var stops: List<Blade?> = List.filled(ray_count, none)
-  for blade in blades {
-    (first, end) = blade.rays()
-    for ray in first..end {
+  for done, blade in blades {
+    invariant every ray in 0..ray_count { is_first_met(ray, stops[ray], blades[..done]) }
+
+    met = blade.rays()
+    for at, ray in met {
+      invariant every other in 0..ray_count {
+        is_first_met(
+          other,
+          stops[other],
+          blades[..if met[..at].has(other) { done + 1 } else { done }],
+        )
+      }
+
       if stops[ray] is some(nearest) and nearest.depth <= blade.depth { continue }
       stops[ray] = blade
     }

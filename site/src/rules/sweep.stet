@@ -77,7 +77,13 @@ pub data Forecast { hold: Hold, end: Vector, units: Int }
 // What a tip will catch within one lap, if its sweep stays as it is.
 pub fn Sweep.forecast(self, anchor: Hold, tip: Vector, trellis: [Support]) -> Forecast? {
   circle = @circle(anchor.at)
+
+  // A tip never strays further from its circle than where it starts.
+  range = max(circle.radius, tip.distance_to(circle.center)) + touch
   near = within_reach(anchor, trellis)
+    .filter(index => { trellis[index].distance_to(circle.center) <= range })
+
+  if near.is_empty() { return none }
   lap = tip.distance_to(circle.center) + 7.0 * circle.radius
   var ahead = tip
   for units in 1..=(lap / stride).to_int_clamped() {

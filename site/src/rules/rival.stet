@@ -1,0 +1,120 @@
+// How a rival picks its next support. It can read the race, but all that it can give back is the
+// same controls that the player has.
+import ./courtyard
+import ./daylight { Daylight }
+import ./race { Race }
+import ./shoot { Controls, crossing_stride }
+import ./species { Species }
+import ./sweep { Hold, Sweep }
+import ./vector { Vector }
+
+// Better rivals get no more light or speed. They think more often, and about more things.
+pub table Skill | label: Str | ticks_per_thought: Int | care_for_light: F64 | spite: F64 {
+  gentle        | "Gentle"   | 150                    | 0.1                 | 0.0
+  keen          | "Keen"     | 40                     | 0.5                 | 0.3
+  ruthless      | "Ruthless" | 12                     | 1.0                 | 1.0
+}
+
+// How much a species wants sun on its own leaves, and how much it wants shade on the others'.
+table temperament(species: Species) -> (F64, F64) {
+  :bean     => (0.2, 0.1)
+  :glory    => (0.3, 0.2)
+  :bindweed => (0.25, 0.4)
+  :susan    => (0.45, 0.05)
+}
+
+// A unit of growth is worth about this much progress, so a route that does worse scores below zero.
+const usual_stride = 0.2
+const ticks_per_climb = 2.5
+const arrival_bonus = 200.0
+const letting_go_margin = 25.0
+const sample_spacing = 12.0
+
+const sweeps_to_try = [60, 95, 130, 170].flat_map(reach => {
+  List.filled_by(9, step => Sweep.nearest(reach, 25 * step - 100))
+})
+
+data Choice { sweep: Sweep, score: F64 }
+
+// Between thoughts, a rival leaves its sweep as it is.
+pub fn controls(race: Race, species: Species, skill: Skill) -> Controls {
+  shoot = race.vine(species).shoot
+  unchanged = Controls { sweep: shoot.sweep }
+  is_thinking = race.tick % skill.ticks_per_thought == Int(species)
+  if not is_thinking or race.has_arrived(species) { return unchanged }
+
+  (sun_love, spite) = temperament(species)
+  mind = Mind {
+    race,
+    species,
+    sun_love: sun_love * skill.care_for_light,
+    spite: spite * skill.spite,
+  }
+
+  mind.decide() else unchanged
+}
+
+type Mind { race: read Race, species: Species, sun_love: F64, spite: F64 }
+
+// A rival lets go if it can catch something better than the rest of its own support. Otherwise it
+// gets its sweep ready for the end of that support.
+fn Mind.decide(self) -> Controls? {
+  shoot = @race.vine(@species).shoot
+  from_here = @best_choice(shoot.hold, shoot.tip)
+  if shoot.activity == :circling { return Controls { sweep: (try from_here).sweep } }
+
+  staying = @twining_score(shoot.hold, shoot.goal)
+  if from_here is some(choice) and choice.score > staying + letting_go_margin {
+    return Controls { sweep: choice.sweep, lets_go: true }
+  }
+
+  Controls { sweep: (try @best_choice(Hold { ..shoot.hold, at: shoot.goal }, shoot.goal)).sweep }
+}
+
+fn Mind.best_choice(self, anchor: Hold, tip: Vector) -> Choice? {
+  var best: Choice? = none
+  for sweep in sweeps_to_try {
+    forecast = sweep.forecast(anchor, tip, @race.trellis) else continue
+    score = @stretch_score(anchor.at, forecast.hold.at, crossing_stride)
+      + @twining_score(forecast.hold, forecast.end)
+      - F64(forecast.units) * usual_stride
+    if score > (best?.score else F64.min_value()) { best = Choice { sweep, score } }
+  }
+
+  best
+}
+
+fn Mind.twining_score(self, hold: Hold, end: Vector) -> F64 {
+  @stretch_score(hold.at, end, @race.trellis[hold.support].kind.stride)
+}
+
+// What it's worth to grow in a straight line: the progress and the light, less the growth spent.
+fn Mind.stretch_score(self, from: Vector, to: Vector, stride: F64) -> F64 {
+  patch = @expected_patch()
+  var score = 0.0, here = from
+  while here != to {
+    next = here.toward(to, sample_spacing)
+    score += here.distance_to(patch) - next.distance_to(patch)
+    score -= here.distance_to(next) / stride * usual_stride
+    score += @light_score(here, next)
+    if courtyard.is_in_patch(next, @race.tick) { return score + arrival_bonus }
+    here = next
+  }
+
+  score
+}
+
+// Growing across the rays gathers them, and takes them from any vine beyond. Growing in the shade
+// is slow, whichever way it goes.
+fn Mind.light_score(self, from: Vector, to: Vector) -> F64 {
+  prospect = @race.daylight.prospect(to, @species)
+  breadth = (to - from).dot(@race.daylight.sun.direction.turned_left()).abs()
+  gloom = from.distance_to(to) * (1.0 - prospect.lit)
+  (breadth * prospect.lit - 3.0 * gloom) * @sun_love + breadth * prospect.stolen * @spite
+}
+
+// Where the sun patch should have drifted to by the time that this vine gets there.
+fn Mind.expected_patch(self) -> Vector {
+  climb = @race.vine(@species).shoot.hold.at.y - courtyard.patch_level
+  courtyard.patch(@race.tick + (climb * ticks_per_climb).to_int_clamped())
+}
