@@ -1,8 +1,9 @@
 // The canvas, and the loop that paints each frame on it.
 import browser
+import ./game
 import ./paint/camera { Camera }
 import ./paint/picture { Easel }
-import ./rules/race { Race }
+import ./rules/scene { Scene }
 import ./rules/vector { Vector }
 
 pub view Stage() {
@@ -11,12 +12,17 @@ pub view Stage() {
 
 fn animate(canvas: HTMLCanvasElement) {
   easel = Easel.on(canvas) else return
-  race = Race(1)
+  var last_frame = await Window.next_frame()
   loop {
-    _ = await Window.next_frame()
+    now = await Window.next_frame()
+
+    // A hidden tab gets no frames, so a long gap counts as a short one.
+    seconds = min(now - last_frame, 250.0) / 1000.0
+    last_frame = now
+    game.pass_time(seconds)
     size = Vector { x: F64(max(canvas.client_width, 1)), y: F64(max(canvas.client_height, 1)) }
     camera = Camera.whole_wall(size)
     easel.frame(camera, min(window.device_pixel_ratio, 2.0))
-    easel.paint(race, camera)
+    easel.paint(Scene(game.race), camera)
   }
 }

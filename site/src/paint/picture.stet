@@ -1,18 +1,25 @@
 // Paints one moment of a race, from the back to the front.
 import browser
-import ../rules/race { Race }
+import ../rules/courtyard
+import ../rules/scene { Scene }
 import ../rules/vector { Vector }
 import ./camera { Camera }
-import ./shapes { Pen }
+import ./light
+import ./shapes { Color, Pen, block, placed }
 import ./sky
 import ./supports
+import ./vines
 import ./wall
 
-pub type Easel { pub readonly pen: Pen, bricks: CanvasPattern }
+pub type Easel {
+  pub readonly pen: Pen,
+  bricks: CanvasPattern,
+  shade_sheet: OffscreenCanvasRenderingContext2D,
+}
 
 pub fn Easel.on(canvas: HTMLCanvasElement) -> Easel? {
   pen = try canvas.get_context("2d", alpha: false)
-  Easel { pen, bricks: try wall.lay_bricks(pen) }
+  Easel { pen, bricks: try wall.lay_bricks(pen), shade_sheet: try light.new_shade_sheet() }
 }
 
 // Sizes the canvas for the camera, and leaves the pen measuring in the wall's units.
@@ -30,12 +37,37 @@ pub fn Easel.frame(self, camera: Camera, pixel_ratio: F64) {
   @pen.line_join = :round
 }
 
-pub fn Easel.paint(self, race: Race, camera: Camera) {
+pub fn Easel.paint(self, scene: Scene, camera: Camera) {
   corner = camera.to_wall(Vector {})
   width = camera.size.x / camera.scale
-  sky.paint(@pen, race.tick, corner, width)
+  sky.paint(@pen, scene.tick, corner, width)
   wall.paint(@pen, @bricks, corner.x, width)
+  @paint_light(scene, corner.x, width)
   wall.paint_paving(@pen, corner.x, width)
-  sky.paint_cat(@pen, race.tick)
-  supports.paint(@pen, race.trellis)
+  sky.paint_cat(@pen, scene.tick)
+
+  for figure in scene.figures { vines.paint_stem(@pen, figure) }
+  supports.paint(@pen, scene.trellis)
+  for figure in scene.figures {
+    vines.paint_stem(@pen, figure, only_in_front: true)
+    wall.paint_pot(@pen, courtyard.pot(figure.plant.species))
+  }
+
+  for figure in scene.figures { vines.paint_leaves(@pen, figure.plant, scene.daylight) }
+  for figure in scene.figures { vines.paint_flowers(@pen, figure, scene.tick) }
+  for figure in scene.figures { vines.paint_tip(@pen, figure) }
+}
+
+// Light and shade only show on the bricks.
+fn Easel.paint_light(self, scene: Scene, left: F64, width: F64) {
+  placed(@pen, Vector {}, () => {
+    (top, height) = (-6.0, courtyard.height + 6.0)
+    @pen.begin_path()
+    @pen.rect(left, top, width, height)
+    @pen.clip()
+    block(@pen, left, top, width, height, Color(0xb4401e).css(opacity: 0.35 * sky.dusk(scene.tick)))
+    light.paint_shade(@pen, @shade_sheet, scene.daylight)
+    light.paint_patch(@pen, scene.tick)
+    light.paint_motes(@pen, scene.daylight)
+  })
 }

@@ -88,3 +88,11 @@ fn paint_door(pen: Pen) {
   silhouette(pen, "M92 -290H10l-12 6l12 6H92ZM92 -80H10l-12 6l12 6H92Z", "#33393b")
   disc(pen, Vector { x: -68.0, y: -170.0 }, 9.0, "#e5c072")
 }
+
+pub fn paint_pot(pen: Pen, rim: Vector) {
+  placed(pen, rim, () => {
+    silhouette(pen, "M-33 12H33L24 62H-24Z", "#b0552f")
+    silhouette(pen, "M-33 12H33L24 62H10L18 24H-31Z", "#00000024")
+    silhouette(pen, "M-38 4H38V19H-38Z", "#cb6d42")
+  })
+}

@@ -1,5 +1,3 @@
-import ./rays { harvest }
-
 fn run_until(tick: Int, wall_number: Int, skill: Skill) -> Race {
   var race = Race(wall_number)
   while race.tick < tick and race.arrivals.is_empty() {
