@@ -8,7 +8,7 @@ import ../rules/vector { Vector }
 import ./shapes { Color, Pen, glow, ink, placed, trace_line }
 
 const sheet_width = extent / lane_width
-const sheet_height = (extent + ray_length) / lane_width
+const sheet_height = (extent + ray_length).ceil_div(lane_width)
 const rays_per_mote = 11
 const mote_speed = 3
 const mote_length = 26
@@ -31,7 +31,7 @@ pub fn paint_shade(pen: Pen, sheet: OffscreenCanvasRenderingContext2D, daylight:
   sun = daylight.sun
   placed(pen, sun.point(-F64(lane_width) / 2.0, 0.0), () => {
     pen.rotate((-sun.direction).lean().to_radians())
-    pen.draw_image(sheet.canvas, 0, 0, extent, extent)
+    pen.draw_image(sheet.canvas, 0, 0, sheet_width * lane_width, sheet_height * lane_width)
   })
 }
 

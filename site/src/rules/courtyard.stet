@@ -14,8 +14,8 @@ pub const patch_half_width = 120.0
 pub const patch_half_height = 50.0
 
 // A race starts in the morning, and the sun is overhead when it's about half run.
-pub const noon = 24 * ticks_per_second
-const sun_degrees_per_second = 1.0
+pub const noon = 20 * ticks_per_second
+const sun_degrees_per_second = 0.7
 const patch_start = 690.0
 const patch_drift_per_second = 4.0
 

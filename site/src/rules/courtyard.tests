@@ -1,7 +1,7 @@
 test "the sun crosses from left to right, and is overhead at noon" {
-  expect toward_sun(0).lean().is_near(-24.0, 0.001)
+  expect toward_sun(0).lean().is_near(-14.0, 0.001)
   expect toward_sun(noon) == Vector { x: 0.0, y: -1.0 }
-  expect toward_sun(sunset).lean().is_near(56.0, 0.001)
+  expect toward_sun(sunset).lean().is_near(42.0, 0.001)
 }
 
 test "the sun patch drifts from right to left" {

@@ -1,9 +1,9 @@
 // The light on the wall at one moment. This turns leaves into blades as the sun sees them, and
 // leaves it to rays.stet to say which are fed.
 import ./courtyard
-import ./plant { Plant, young_worth }
+import ./plant { Plant, leaf_radius, young_worth }
 import ./rays { Blade }
-import ./species { Species }
+import ./species { Species, player }
 import ./vector { Vector }
 
 // The middle of the wall is in the middle of the rays.
@@ -51,16 +51,18 @@ pub fn Daylight.new(sun: Sun, blades: [Blade]) -> Daylight {
 }
 
 // Of the rays through a point, the share that get that far, and the share that go on from there to
-// feed another vine's young leaves.
+// feed a victim's young leaves.
 pub data Prospect { lit: F64, stolen: F64 }
 
-// What a leaf of this vine's would find if it opened at this point.
-pub fn Daylight.prospect(self, point: Vector, owner: Species) -> Prospect {
+// What a leaf would find if it opened at this point.
+pub fn Daylight.prospect(self, point: Vector, victims: [Species]) -> Prospect {
   (across, depth) = (@sun.across(point), @sun.depth(point))
-  passing = Blade { owner, across, half_width: rays.lane_width / 2, depth, worth: 0 }.rays()
+
+  // Whose leaf it is makes no difference to the rays that would meet it.
+  passing = Blade { owner: player, across, half_width: whole(leaf_radius), depth, worth: 0 }.rays()
   arriving = passing.filter(ray => (@stops[ray]?.depth else Int.max_value()) > depth)
   stolen = arriving.count(ray => {
-    @stops[ray] is some(fed) and fed.owner != owner and fed.worth == young_worth
+    @stops[ray] is some(fed) and victims.has(fed.owner) and fed.worth == young_worth
   })
 
   Prospect { lit: share(arriving.size, passing.size), stolen: share(stolen, passing.size) }

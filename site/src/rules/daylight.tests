@@ -16,10 +16,10 @@ fn light_on(plants: [Plant], tick: Int) -> Daylight {
 }
 
 test "at noon a leaf shades the one under it, and in the morning it doesn't" {
-  (over, under) = (plant_with(:glory, [(500, 440)]), plant_with(:bean, [(500, 600)]))
+  (over, under) = (plant_with(:glory, [(500, 420)]), plant_with(:bean, [(500, 600)]))
   at_noon = light_on([over, under], noon)
   expect rays.harvest(at_noon.stops, :glory) == 25 * 12
-  expect rays.harvest(at_noon.stops, :bean) == 10 * 12
+  expect rays.harvest(at_noon.stops, :bean) == 15 * 12
   expect at_noon.shader_of(under) == :glory
   expect at_noon.shader_of(over) is none
 
@@ -32,21 +32,21 @@ test "shadows fall to the right in the morning, and to the left in the evening" 
   (tick, side) = each((0, 1.0), (2 * noon, -1.0))
   light = light_on([plant_with(:glory, [(500, 300)])], tick)
 
-  // The sun is 24 degrees from overhead, and these points are 80 from the leaf.
-  expect light.prospect(Vector { x: 500.0 + 32.5 * side, y: 373.1 }, :bean).lit == 0.2
-  expect light.prospect(Vector { x: 500.0 - 32.5 * side, y: 373.1 }, :bean).lit == 1.0
+  // The sun is 14 degrees from overhead, and these points are 180 from the leaf.
+  expect light.prospect(Vector { x: 500.0 + 43.55 * side, y: 474.65 }, []).lit == 0.6
+  expect light.prospect(Vector { x: 500.0 - 43.55 * side, y: 474.65 }, []).lit == 1.0
 }
 
-test "a place just over a leaf would steal its light, unless it's the vine's own" {
+test "a place just over a leaf would steal its light, if it's a victim's" {
   light = light_on([plant_with(:glory, [(500, 600)])], noon)
-  over = Vector { x: 500.0, y: 520.0 }
-  expect light.prospect(over, :bean) == Prospect { lit: 1.0, stolen: 0.8 }
-  expect light.prospect(over, :glory) == Prospect { lit: 1.0, stolen: 0.0 }
+  over = Vector { x: 500.0, y: 540.0 }
+  expect light.prospect(over, [:glory]) == Prospect { lit: 1.0, stolen: 0.8 }
+  expect light.prospect(over, [:bean]) == Prospect { lit: 1.0, stolen: 0.0 }
 }
 
-test "only the eight newest leaves earn in full" {
-  plant = plant_with(:bean, List.filled_by(10, i => (100 + 80 * i, 600)))
-  expect rays.harvest(light_on([plant], noon).stops, :bean) == 8 * 25 * 12 + 2 * 25
+test "only the twelve newest leaves earn in full" {
+  plant = plant_with(:bean, List.filled_by(14, i => (100 + 56 * i, 600)))
+  expect rays.harvest(light_on([plant], noon).stops, :bean) == 12 * 25 * 12 + 2 * 25
 }
 
 test "a rival counts as shading a vine once it takes a third of the rays" {
@@ -70,7 +70,7 @@ fn distance_to_first_leaf(start: Vector, direction: Vector, plant: Plant, doubt:
   for leaf in plant.leaves {
     distance = (leaf.center - start).dot(direction)
     is_in_line = (start + direction * distance).distance_to(leaf.center) <= 18.5 + doubt
-    if is_in_line and 0.5 - doubt <= distance <= 400.5 + doubt { nearest = min(nearest, distance) }
+    if is_in_line and 0.5 - doubt <= distance <= 300.5 + doubt { nearest = min(nearest, distance) }
   }
 
   nearest

@@ -3,14 +3,14 @@ import ./species { Species }
 import ./vector { Vector }
 
 // A vine's newest leaves are next to its tip, and do most of the work of feeding it.
-pub const young_leaves = 8
+pub const young_leaves = 12
 pub const young_worth = 12
 const old_worth = 1
 
-const leaf_radius = 18.0
+pub const leaf_radius = 18.0
 const ticks_to_open = 40
 const leaf_spacing = 23.0
-const stalk_length = 20.0
+const stalk_length = 16.0
 const node_spacing = 3.0
 
 // A twining stem passes behind its support for half of each turn.

@@ -6,7 +6,7 @@ test "leaves open along the stem, on alternate sides" {
 
   // There's a node at every 3, and a leaf at the first node past each 23.
   opened = plant.leaves[2..].map(leaf => (leaf.center.x, leaf.center.y, leaf.born))
-  expect opened == [(80.0, 476.0, 24), (120.0, 452.0, 48), (80.0, 431.0, 69)]
+  expect opened == [(84.0, 476.0, 24), (116.0, 452.0, 48), (84.0, 431.0, 69)]
 }
 
 test "a leaf takes a moment to open" {

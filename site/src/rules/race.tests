@@ -29,7 +29,7 @@ test "a vine that heads for the patch wins, and then rests until sunset" {
   expect race.vine(:bindweed).ledger.spent == spent_on_arrival
 
   // The patch ends at 370, and the others are still in their pots at 380, 140 and 860.
-  expect race.standings() == [:bindweed, :glory, :bean, :susan]
+  expect race.standings() == [:bindweed, :bean, :glory, :susan]
 }
 
 test "no steering makes more stem than the light has paid for" (moves: [Controls; 12], wall: u8) {
@@ -38,11 +38,11 @@ test "no steering makes more stem than the light has paid for" (moves: [Controls
     for _ in 0..40 { race.advance([controls; 4]) }
   }
 
-  // The best that a unit can do is 0.36 along a string and 0.34 across it, as the stem coils.
+  // The best that a unit can do is 0.5 along a string and 0.48 across it, as the stem coils.
   for vine in race.vines {
     stem = vine.shoot.plant.stem
     var length = 0.0
     for index in 1..stem.size { length += stem[index].at.distance_to(stem[index - 1].at) }
-    expect length <= 0.5 * F64(vine.ledger.earned())
+    expect length <= 0.7 * F64(vine.ledger.earned())
   }
 }

@@ -7,11 +7,11 @@
 import ./species { Species }
 
 pub const lane_width = 8
-pub const ray_length = 400
-const ray_spacing = 80
+pub const ray_length = 300
+const ray_spacing = 60
 
 // The rays fill a square of this size, in lanes that run side by side.
-pub const extent = 1600
+pub const extent = 1680
 const lane_count = extent / lane_width
 const rays_per_lane = (extent + ray_length) / ray_spacing
 pub const ray_count = lane_count * rays_per_lane
@@ -28,7 +28,7 @@ pub fn landing_of(ray: Int) -> Int {
 }
 
 // Neighboring lanes are out of step, so that a shadow fades smoothly.
-fn stagger(lane: Int) -> Int { lane * 32 % ray_spacing }
+fn stagger(lane: Int) -> Int { lane * 24 % ray_spacing }
 
 spec fn meets(ray: Int, blade: Blade) -> Bool {
   blade.across - blade.half_width <= across_of(ray) <= blade.across + blade.half_width

@@ -1,60 +1,56 @@
 // How a rival picks its next support. It can read the race, but all that it can give back is the
 // same controls that the player has.
 import ./courtyard
-import ./daylight { Daylight }
 import ./race { Race }
 import ./shoot { Controls, crossing_stride }
 import ./species { Species }
-import ./sweep { Hold, Sweep }
+import ./sweep { Hold, Sweep, shortest_reach }
 import ./vector { Vector }
 
 // Better rivals get no more light or speed. They think more often, and about more things.
-pub table Skill | label: Str | ticks_per_thought: Int | care_for_light: F64 | spite: F64 {
-  gentle        | "Gentle"   | 150                    | 0.1                 | 0.0
-  keen          | "Keen"     | 40                     | 0.5                 | 0.3
-  ruthless      | "Ruthless" | 12                     | 1.0                 | 1.0
+pub table Skill | label: Str | ticks_per_thought: Int | plans_ahead: Bool | spite: F64 {
+  gentle        | "Gentle"   | 330                    | false             | 0.0
+  keen          | "Keen"     | 120                    | false             | 0.6
+  ruthless      | "Ruthless" | 20                     | true              | 1.0
 }
 
 // How much a species wants sun on its own leaves, and how much it wants shade on the others'.
 table temperament(species: Species) -> (F64, F64) {
-  :bean     => (0.2, 0.1)
-  :glory    => (0.3, 0.2)
-  :bindweed => (0.25, 0.4)
-  :susan    => (0.45, 0.05)
+  :glory    => (0.3, 1.0)
+  :bean     => (0.1, 0.6)
+  :bindweed => (0.2, 2.0)
+  :susan    => (0.45, 0.6)
 }
 
-// A unit of growth is worth about this much progress, so a route that does worse scores below zero.
+// Scores are measured in progress toward the patch. A unit of growth usually buys about this much,
+// so a route that does worse scores below zero.
 const usual_stride = 0.2
-const ticks_per_climb = 2.5
+const dread_of_shade = 0.9
 const arrival_bonus = 200.0
 const letting_go_margin = 25.0
-const sample_spacing = 12.0
+
+const ticks_per_climb = 2.2
+const safe_lead = 50.0
+const sample_spacing = 16.0
 
 const sweeps_to_try = [60, 95, 130, 170].flat_map(reach => {
   List.filled_by(9, step => Sweep.nearest(reach, 25 * step - 100))
 })
 
-data Choice { sweep: Sweep, score: F64 }
-
-// Between thoughts, a rival leaves its sweep as it is.
+// A rival that doesn't plan ahead circles idly at the end of each support, until its next thought.
 pub fn controls(race: Race, species: Species, skill: Skill) -> Controls {
   shoot = race.vine(species).shoot
-  unchanged = Controls { sweep: shoot.sweep }
+  keeps_aim = skill.plans_ahead or shoot.activity == :circling
+  habit = Controls { sweep: if keeps_aim { shoot.sweep } else { Sweep { reach: shortest_reach } } }
   is_thinking = race.tick % skill.ticks_per_thought == Int(species)
-  if not is_thinking or race.has_arrived(species) { return unchanged }
+  if not is_thinking or race.has_arrived(species) { return habit }
 
   (sun_love, spite) = temperament(species)
-  mind = Mind {
-    race,
-    species,
-    sun_love: sun_love * skill.care_for_light,
-    spite: spite * skill.spite,
-  }
-
-  mind.decide() else unchanged
+  Mind { race, species, sun_love, spite: spite * skill.spite }.decide() else habit
 }
 
 type Mind { race: read Race, species: Species, sun_love: F64, spite: F64 }
+data Choice { sweep: Sweep, score: F64 }
 
 // A rival lets go if it can catch something better than the rest of its own support. Otherwise it
 // gets its sweep ready for the end of that support.
@@ -94,9 +90,8 @@ fn Mind.stretch_score(self, from: Vector, to: Vector, stride: F64) -> F64 {
   var score = 0.0, here = from
   while here != to {
     next = here.toward(to, sample_spacing)
-    score += here.distance_to(patch) - next.distance_to(patch)
+    score += here.distance_to(patch) - next.distance_to(patch) + @light_score(here, next)
     score -= here.distance_to(next) / stride * usual_stride
-    score += @light_score(here, next)
     if courtyard.is_in_patch(next, @race.tick) { return score + arrival_bonus }
     here = next
   }
@@ -104,13 +99,19 @@ fn Mind.stretch_score(self, from: Vector, to: Vector, stride: F64) -> F64 {
   score
 }
 
-// Growing across the rays gathers them, and takes them from any vine beyond. Growing in the shade
-// is slow, whichever way it goes.
+// Leaves that are strung out across the rays gather more of them, and take them from any vine
+// beyond. Growing in the shade is slow, whichever way it goes.
 fn Mind.light_score(self, from: Vector, to: Vector) -> F64 {
-  prospect = @race.daylight.prospect(to, @species)
+  prospect = @race.daylight.prospect(to, @victims())
   breadth = (to - from).dot(@race.daylight.sun.direction.turned_left()).abs()
   gloom = from.distance_to(to) * (1.0 - prospect.lit)
-  (breadth * prospect.lit - 3.0 * gloom) * @sun_love + breadth * prospect.stolen * @spite
+  breadth * (prospect.lit * @sun_love + prospect.stolen * @spite) - gloom * dread_of_shade
+}
+
+// A vine that isn't well behind would be gone before any leaves could open over it.
+fn Mind.victims(self) -> List<Species> {
+  level = @race.vine(@species).shoot.stem_end.y
+  Species.all.filter(other => @race.vine(other).shoot.stem_end.y > level + safe_lead)
 }
 
 // Where the sun patch should have drifted to by the time that this vine gets there.

@@ -24,16 +24,28 @@ test "a rival only aims a sweep that will catch something" {
   }
 }
 
-// At the start, the only leaves are the seedlings', and the sun is 24 degrees to the left.
-fn score_of_crossing(mind: Mind, past_seedling: F64) -> F64 {
-  to = mind.race.vine(:glory).shoot.plant.leaves[0].center - Vector.leaning(-24.0) * past_seedling
-  mind.light_score(to - Vector.leaning(66.0) * 10.0, to)
+// The morning glory stays in its pot while the others climb their canes, and it's then noon.
+fn race_with_straggler() -> Race {
+  var race = Race(1)
+  climb = Controls { sweep: Sweep { reach: 50, lean: 120 } }
+  for _ in 0..courtyard.noon {
+    race.advance([Controls { ..climb, lets_go: true }, climb, climb, climb])
+  }
+
+  race
+}
+
+// This is for 10 of level growth, straight above or below the straggler's first leaf.
+fn score_of_crossing(mind: Mind, height: F64) -> F64 {
+  to = mind.race.vine(:glory).shoot.plant.leaves[0].center - Vector { y: height }
+  mind.light_score(to - Vector { x: 10.0 }, to)
 }
 
 test "a rival prefers sun to shade, and stolen sun most of all" {
-  race = Race(1)
+  race = race_with_straggler()
   mind = Mind { race, species: :bindweed, sun_love: 1.0, spite: 1.0 }
-  expect score_of_crossing(mind, 80.0) < 0.0
-  expect score_of_crossing(mind, -500.0).is_near(10.0, 0.001)
-  expect score_of_crossing(mind, -80.0).is_near(18.0, 0.001)
+  expect mind.victims() == [:glory]
+  expect score_of_crossing(mind, -60.0) < 0.0
+  expect score_of_crossing(mind, 500.0).is_near(10.0, 0.001)
+  expect score_of_crossing(mind, 60.0).is_near(18.0, 0.001)
 }

@@ -8,7 +8,7 @@ import ./sweep { Forecast, Hold, Sweep, touched, within_reach }
 import ./vector { Vector }
 
 // A stem with nothing to lean on has to be stouter, so a unit makes less of it.
-pub const crossing_stride = 0.2
+pub const crossing_stride = 0.16
 const coil_width = 4.5
 const coil_turn = 0.21
 

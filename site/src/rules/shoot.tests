@@ -1,4 +1,4 @@
-// The bean's pot is at (140, 1160). Its cane is 52 tall, and a string runs 100 above that.
+// The morning glory's pot is at (140, 1160). Its cane is 52 tall, and a string runs 100 above that.
 const small_trellis = [
   Support {
     kind: :cane,
@@ -24,7 +24,7 @@ fn finish_activity(edit shoot: Shoot) -> Int {
 }
 
 test "a shoot climbs its cane, catches what was forecast, crosses to it and twines along it" {
-  var shoot = Shoot(:bean, small_trellis)
+  var shoot = Shoot(:glory, small_trellis)
   sweep = Sweep { reach: 130, lean: -10 }
   shoot.steer(Controls { sweep })
   expect finish_activity(edit shoot) is 200 | 201
@@ -35,20 +35,20 @@ test "a shoot climbs its cane, catches what was forecast, crosses to it and twin
   expect shoot.activity == :crossing and shoot.hold == forecast.hold
 
   gap = shoot.stem_end.distance_to(shoot.tip)
-  expect F64(finish_activity(edit shoot)).is_near(gap * 5.0, 1.0)
-  expect F64(finish_activity(edit shoot)).is_near((forecast.hold.at.x - 40.0) / 0.36, 1.0)
+  expect F64(finish_activity(edit shoot)).is_near(gap / 0.16, 1.0)
+  expect F64(finish_activity(edit shoot)).is_near((forecast.hold.at.x - 40.0) / 0.5, 1.0)
   expect shoot.tip == small_trellis[1].foot and shoot.catches == 1
 }
 
 test "a sweep that's too narrow circles for ever, and opens no leaves" {
-  var shoot = Shoot(:bean, small_trellis)
+  var shoot = Shoot(:glory, small_trellis)
   _ = finish_activity(edit shoot)
   before = shoot.plant
   expect finish_activity(edit shoot) == 5000 and shoot.plant == before
 }
 
 test "letting go starts a sweep from partway up" {
-  var shoot = Shoot(:bean, small_trellis)
+  var shoot = Shoot(:glory, small_trellis)
   for _ in 0..100 { shoot.grow_one_unit(small_trellis, 0) }
   shoot.steer(Controls { lets_go: true })
   expect finish_activity(edit shoot) == 1
@@ -56,7 +56,7 @@ test "letting go starts a sweep from partway up" {
 }
 
 test "letting go doesn't get a shoot across a gap for nothing" {
-  var shoot = Shoot(:bean, small_trellis)
+  var shoot = Shoot(:glory, small_trellis)
   shoot.steer(Controls { sweep: Sweep { reach: 130 } })
   for _ in 0..2 { _ = finish_activity(edit shoot) }
   shoot.steer(Controls { lets_go: true })

@@ -1,9 +1,10 @@
 // The four climbers, in the order of their pots from left to right.
 pub table Species | label: Str {
-  bean            | "Runner bean"
   glory           | "Morning glory"
+  bean            | "Runner bean"
   bindweed        | "Bindweed"
   susan           | "Black-eyed Susan"
 }
 
+// The player's pot is nearest the morning sun, and furthest from it all afternoon.
 pub const player = Species.glory

@@ -4,7 +4,7 @@ import ./vector { Vector }
 // `stride` is how far one unit of growth takes a vine along the support.
 pub table Kind | stride: F64 {
   cane         | 0.26
-  string       | 0.36
+  string       | 0.5
 }
 
 // `top` is never lower than `foot`.
