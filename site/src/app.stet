@@ -1,8 +1,52 @@
+// A race between four climbing vines. This file lays out the page, and hears its keys.
+import widgets/shortcuts { Command }
+import ./game
+import ./racing { Racing }
 import ./stage { Stage }
+import ./steering
+import ./welcome { Welcome }
+
+type Shortcut = let_go | zoom | pause
+
+const commands: List<Command<Shortcut>> = [
+  Command { id: :let_go, label: "Let go", keys: "space" },
+  Command { id: :zoom, label: "Whole wall", keys: "z" },
+  Command { id: :pause, label: "Pause", keys: "p" },
+]
+
+task pause_when_left {
+  loop {
+    await Window.wait_for(["blur"])
+    game.pause()
+  }
+}
 
 view Page() {
-  <main class="game dark">
+  var listener = shortcuts.Listener()
+
+  fn press_key(event: KeyEvent) {
+    if game.phase != :racing { return }
+    match @listener.press(event, commands) {
+      // A Space that's held down mustn't drop each support as it's caught.
+      some(_) if event.repeat => return
+      some(:let_go) => steering.let_go()
+      some(:zoom) => stage.toggle_zoom()
+      some(:pause) => game.pause()
+      none => steering.hold_key(event)
+    }
+  }
+
+  <main
+    class="game dark phase-{game.phase.name}"
+    on.keydown={press_key(event)}
+    on.keyup={steering.release_key(event)}
+  >
     <div class="stage"><Stage/></div>
-    <aside class="panel"><h1>"Race for the Sun Patch"</h1></aside>
+    <aside class="panel">
+      match game.phase {
+        :welcome | :finished => <Welcome/>
+        :racing | :paused => <Racing/>
+      }
+    </aside>
   </main>
 }

@@ -1,0 +1,41 @@
+// Helpers for the tests that play the game.
+import test_tabs { BrowserTab, TestColor, css, open_tab }
+import ./paint/camera { Camera }
+import ./rules/vector { Vector }
+
+// Four frames a second is the fewest at which the game keeps time.
+pub fn open_game(address: Str = "/") -> BrowserTab {
+  tab = open_tab(address)
+  tab.set_frame_rate(4)
+  tab
+}
+
+// The camera is kept still, so that a test can tell where everything is.
+pub fn start_race() -> BrowserTab {
+  tab = open_game()
+  tab.click("Start climbing")
+  tab.press("z")
+  tab
+}
+
+pub fn pixel_of(tab: BrowserTab, x: Int, y: Int) -> Vector {
+  box = tab.bounding_box(css("canvas"))
+  Camera.whole_wall(Vector { x: box.width, y: box.height })
+    .to_screen(Vector { x: F64(x), y: F64(y) })
+}
+
+pub fn point_to(tab: BrowserTab, x: Int, y: Int) {
+  pixel = pixel_of(tab, x, y)
+  tab.point_at(css("canvas"), pixel.x, pixel.y)
+}
+
+// Whether any pixel at or next to this point on the wall has such a color.
+pub fn shows(tab: BrowserTab, x: Int, y: Int, is_wanted: fn(TestColor) -> Bool) -> Bool {
+  pixel = pixel_of(tab, x, y)
+  [(0.0, 0.0), (-1.0, 0.0), (1.0, 0.0), (0.0, -1.0), (0.0, 1.0)].any(((right, down)) => {
+    is_wanted(tab.color_at(css("canvas"), pixel.x + right, pixel.y + down))
+  })
+}
+
+pub fn is_white(color: TestColor) -> Bool { min(color.r, min(color.g, color.b)) > 205 }
+pub fn is_blue(color: TestColor) -> Bool { color.b > color.r + 100 and color.b > color.g + 60 }
