@@ -41,10 +41,46 @@ body { margin: 0; background: var(--hedge) }
 .setting { display: flex; align-items: center; justify-content: space-between; gap: 12px }
 .actions { display: flex; flex-wrap: wrap; gap: 8px }
 .actions button { flex: 1 1 auto }
+.actions button:not(.primary, :hover) { background: #ffffff18 }
+.actions button[aria-pressed="true"] { color: var(--sun); box-shadow: inset 0 0 0 1px }
 button.large { min-height: 48px; font-size: 1.1rem }
 
 .how { display: block; margin: 0 }
 .how dt { font: 600 1.1rem var(--font-heading); color: var(--sun) }
 .how dd { margin: 2px 0 14px; color: var(--sage) }
 
+.how kbd { color: var(--cream); background: #ffffff20 }
+
 dialog.paused { color: var(--cream); background: var(--hedge) }
+
+.advice {
+  position: absolute;
+  inset: auto 10px 10px;
+  width: fit-content;
+  margin: 0 auto;
+  padding: 7px 18px;
+  border-radius: 20px;
+  text-align: center;
+  background: rgb(22 36 30 / 0.85);
+  pointer-events: none;
+}
+
+.panel header h1 { margin: 0; font-size: 1.6rem }
+.panel p { margin: 0; font-variant-numeric: tabular-nums }
+
+progress { appearance: none; display: block; width: 100%; height: 7px; background: #ffffff1c }
+progress::-webkit-progress-bar { background: none }
+progress::-webkit-progress-value { background: var(--flower, var(--sun)) }
+progress::-moz-progress-bar { background: var(--flower, var(--sun)) }
+
+.standings { display: grid; gap: 10px; padding: 0; list-style: none }
+.standings li { display: grid; grid-template-columns: 1fr auto; gap: 3px; margin: 0 }
+.standings b { color: var(--flower) }
+.standings span { color: var(--sage); white-space: nowrap }
+.standings .shaded span { padding: 0 8px; border-radius: 10px; color: #fff; background: #57479c }
+.standings progress { grid-column: 1 / -1 }
+
+.growth { display: grid; gap: 8px; padding: 12px 14px; border-radius: 12px; background: #ffffff0e }
+.growth dl { display: grid; grid-template-columns: repeat(3, 1fr); margin: 0 }
+.growth dt { font-size: 0.85rem; color: var(--sage) }
+.growth dd { margin: 0; font-size: 1.15rem; font-variant-numeric: tabular-nums }

@@ -1,7 +1,7 @@
 // A race between four climbing vines. This file lays out the page, and hears its keys.
 import widgets/shortcuts { Command }
 import ./game
-import ./racing { Racing }
+import ./racing { Advice, Racing }
 import ./stage { Stage }
 import ./steering
 import ./welcome { Welcome }
@@ -41,7 +41,10 @@ view Page() {
     on.keydown={press_key(event)}
     on.keyup={steering.release_key(event)}
   >
-    <div class="stage"><Stage/></div>
+    <div class="stage">
+      <Stage/>
+      if game.phase is :racing | :paused { <Advice/> }
+    </div>
     <aside class="panel">
       match game.phase {
         :welcome | :finished => <Welcome/>

@@ -2,11 +2,24 @@
 import icons { Icon }
 import widgets/dialog { Dialog }
 import ./game
+import ./rules/report
+import ./rules/species { Species, player }
 import ./stage
 import ./steering
 import ./welcome { HowToPlay }
 
+// The gauge is full at this many units a second.
+const ample_income = 300
+
 pub view Racing() {
+  <header class="setting">
+    <h1>"Wall 1"</h1>
+    <p role="timer">"Sunset in {report.seconds_of_daylight(game.race)} s"</p>
+  </header>
+  <ol class="standings" aria-label="Standings">
+    for species in game.race.standings() { <Standing species={species}/> }
+  </ol>
+  <Growth/>
   <div class="actions">
     <button class="primary" disabled={not game.is_steering} on.click={steering.let_go()}>
       "Let go"
@@ -16,7 +29,40 @@ pub view Racing() {
     </button>
     <button on.click={game.pause()}><Icon name={icons.pause}/>"Pause"</button>
   </div>
+  <HowToPlay/>
   if game.phase == :paused { <Paused/> }
+}
+
+view Standing(species: Species) {
+  live condition = report.condition(game.race, species)
+  live climbed = report.percent_climbed(game.race, species)
+
+  <li class={species.name} class.shaded={@condition is :shaded(_)}>
+    <b>
+      if species == player { "You" } else { {species.label} }
+    </b>
+    <span>{@condition.label()}</span>
+    <progress aria-label="{species.label}'s height" max="100" value={@climbed}></progress>
+  </li>
+}
+
+view Growth() {
+  live ledger = game.race.vine(player).ledger
+  live income = report.income(game.race, player)
+
+  <section class="growth" aria-label="Your growth">
+    <p class="setting"><span>"Your leaves earn"</span><b>"{@income} units a second"</b></p>
+    <progress aria-label="Your sunlight" max={ample_income} value={@income}></progress>
+    <dl>
+      <div><dt>"Earned"</dt><dd>{@ledger.earned().with_commas()}</dd></div>
+      <div><dt>"Spent"</dt><dd>{@ledger.spent.with_commas()}</dd></div>
+      <div><dt>"Saved"</dt><dd>{@ledger.saved().with_commas()}</dd></div>
+    </dl>
+  </section>
+}
+
+pub view Advice() {
+  <p class="advice" role="status">{report.advice(game.race)}</p>
 }
 
 view Paused() {

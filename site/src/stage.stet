@@ -4,6 +4,7 @@ import ./game
 import ./paint/aim
 import ./paint/camera { Camera }
 import ./paint/picture { Easel }
+import ./rules/courtyard
 import ./rules/scene { Scene }
 import ./rules/species { player }
 import ./rules/vector { Vector }
@@ -57,5 +58,6 @@ fn paint(easel: Easel, camera: Camera) {
   easel.paint(Scene(game.race), camera)
   if game.is_steering {
     aim.paint(easel.pen, game.race.vine(player).shoot, steering.sweep, game.race.trellis)
+    aim.paint_signpost(easel.pen, courtyard.patch(game.race.tick), camera)
   }
 }

@@ -51,3 +51,69 @@ test "an arrow marks the support that the sweep would catch" {
   wait(250ms)
   expect shows(tab, 217, 935, is_blue)
 }
+
+fn condition(tab: BrowserTab) -> Text { tab.texts(css(".standings .glory span"))[0] }
+
+test "a click, a tap, Space and the button all let go" {
+  tab = start_race()
+  point_to(tab, -100, 1160)
+  wait(500ms)
+  expect condition(tab) == "climbing"
+  match each(0..4) {
+    0 => {
+      tab.pointer_down()
+      tab.pointer_up()
+    }
+    1 => {
+      pixel = pixel_of(tab, -100, 1160)
+      tab.finger_down(css("canvas"), pixel.x, pixel.y)
+      tab.finger_up()
+    }
+    2 => tab.press("space")
+    else => tab.click("Let go")
+  }
+
+  wait(250ms)
+  expect condition(tab) == "circling"
+}
+
+test "a right click, or a touch that's interrupted, doesn't let go" {
+  tab = start_race()
+  tab.right_click(css("canvas"))
+  tab.finger_down(css("canvas"), 100.0, 600.0)
+  tab.cancel_touch()
+  wait(250ms)
+  expect condition(tab) == "climbing"
+}
+
+// Aims at the first string until well after it's caught, and then aims at nothing.
+test "lifting the finger that aimed a catch doesn't drop that catch" {
+  tab = start_race()
+  point_to(tab, 100, 970)
+  tab.pointer_down()
+  wait(6s)
+  point_to(tab, 140, 1060)
+  tab.pointer_up()
+  for _ in 0..16 {
+    wait(250ms)
+    expect condition(tab) != "circling"
+  }
+}
+
+test "Space lets go, and doesn't press the button that has the focus" {
+  tab = start_race()
+  tab.press_in("Whole wall", "space")
+  wait(250ms)
+  expect condition(tab) == "circling" and tab.attribute("Whole wall", "aria-pressed") == "true"
+}
+
+test "a key that's held when the race is paused is forgotten" {
+  tab = start_circling()
+  point_to(tab, 40, 1100)
+  wait(250ms)
+  tab.key_down("right")
+  tab.press("p")
+  tab.click("Resume")
+  wait(1s)
+  expect shows(tab, 40, 1100, is_white)
+}

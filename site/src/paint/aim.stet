@@ -1,10 +1,12 @@
-// The player's sweep, and the route that it would lead to.
+// The player's guides: their sweep, the route that it would lead to, and the way to the patch.
 import browser
 import math { tau }
 import ../rules/shoot { Shoot }
 import ../rules/support { Support }
 import ../rules/sweep { Forecast, Sweep }
-import ./shapes { Pen, disc, ink, trace_line }
+import ../rules/vector { Vector }
+import ./camera { Camera }
+import ./shapes { Color, Pen, disc, glow, ink, placed, silhouette, trace_line }
 
 const route_color = "#2563ff"
 
@@ -18,6 +20,14 @@ pub fn paint(pen: Pen, shoot: Shoot, sweep: Sweep, trellis: [Support]) {
   ink(pen, 2.4, "#ffffff")
   pen.set_line_dash(List<F64>())
   if shoot.forecast(sweep, trellis) is some(forecast) { paint_route(pen, forecast) }
+  if shoot.catches == 0 { paint_name_tag(pen, shoot.hold.at) }
+}
+
+fn paint_name_tag(pen: Pen, anchor: Vector) {
+  placed(pen, anchor - Vector { x: 66.0 }, () => {
+    silhouette(pen, "M-12 -13H16L30 0L16 13H-12A13 13 0 0 1 -12 -13Z", route_color)
+    write(pen, "You", "#ffffff")
+  })
 }
 
 // A ring marks the catch, and an arrow runs from there to the end of the support.
@@ -33,4 +43,27 @@ fn paint_route(pen: Pen, forecast: Forecast) {
 
   ink(pen, 7.0, "#ffffff")
   ink(pen, 3.6, route_color)
+}
+
+// While the sun patch is above the top of the screen, a marker there shows where to head.
+pub fn paint_signpost(pen: Pen, patch: Vector, camera: Camera) {
+  corner = camera.to_wall(Vector {})
+  if patch.y > corner.y { return }
+  x = patch.x.clamp(corner.x + 60.0, camera.to_wall(camera.size).x - 60.0)
+  placed(pen, Vector { x, y: corner.y + 32.0 }, () => {
+    glow(pen, Vector { y: -60.0 }, 170.0, Color(0xffe58a), 0.9)
+    silhouette(
+      pen,
+      "M-40 -13H-9L0 -25L9 -13H40A13 13 0 0 1 40 13H-40A13 13 0 0 1 -40 -13Z",
+      "#fff3ad",
+    )
+    write(pen, "Sun patch", "#5f4220")
+  })
+}
+
+fn write(pen: Pen, text: Str, color: Str) {
+  pen.fill_style = color
+  pen.font = "bold 16px system-ui, sans-serif"
+  pen.text_align = :center
+  pen.fill_text(text, 0, 6)
 }

@@ -47,7 +47,7 @@ pub fn paint_motes(pen: Pen, daylight: Daylight) {
     trace_line(pen, daylight.sun.point(across, F64(tail)), daylight.sun.point(across, F64(head)))
   }
 
-  ink(pen, 1.6, "#fff0b048")
+  ink(pen, 1.8, "#fff3b870")
 }
 
 pub fn paint_patch(pen: Pen, tick: Int) {

@@ -16,7 +16,7 @@ fn light_on(plants: [Plant], tick: Int) -> Daylight {
 }
 
 test "at noon a leaf shades the one under it, and in the morning it doesn't" {
-  (over, under) = (plant_with(:glory, [(500, 420)]), plant_with(:bean, [(500, 600)]))
+  (over, under) = (plant_with(:glory, [(500, 348)]), plant_with(:bean, [(500, 600)]))
   at_noon = light_on([over, under], noon)
   expect rays.harvest(at_noon.stops, :glory) == 25 * 12
   expect rays.harvest(at_noon.stops, :bean) == 15 * 12
@@ -32,14 +32,14 @@ test "shadows fall to the right in the morning, and to the left in the evening" 
   (tick, side) = each((0, 1.0), (2 * noon, -1.0))
   light = light_on([plant_with(:glory, [(500, 300)])], tick)
 
-  // The sun is 14 degrees from overhead, and these points are 180 from the leaf.
-  expect light.prospect(Vector { x: 500.0 + 43.55 * side, y: 474.65 }, []).lit == 0.6
-  expect light.prospect(Vector { x: 500.0 - 43.55 * side, y: 474.65 }, []).lit == 1.0
+  // The sun is 14 degrees from overhead, and these points are 252 from the leaf.
+  expect light.prospect(Vector { x: 500.0 + 60.96 * side, y: 544.51 }, []).lit == 0.6
+  expect light.prospect(Vector { x: 500.0 - 60.96 * side, y: 544.51 }, []).lit == 1.0
 }
 
 test "a place just over a leaf would steal its light, if it's a victim's" {
   light = light_on([plant_with(:glory, [(500, 600)])], noon)
-  over = Vector { x: 500.0, y: 540.0 }
+  over = Vector { x: 500.0, y: 516.0 }
   expect light.prospect(over, [:glory]) == Prospect { lit: 1.0, stolen: 0.8 }
   expect light.prospect(over, [:bean]) == Prospect { lit: 1.0, stolen: 0.0 }
 }
@@ -70,7 +70,7 @@ fn distance_to_first_leaf(start: Vector, direction: Vector, plant: Plant, doubt:
   for leaf in plant.leaves {
     distance = (leaf.center - start).dot(direction)
     is_in_line = (start + direction * distance).distance_to(leaf.center) <= 18.5 + doubt
-    if is_in_line and 0.5 - doubt <= distance <= 300.5 + doubt { nearest = min(nearest, distance) }
+    if is_in_line and 0.5 - doubt <= distance <= 420.5 + doubt { nearest = min(nearest, distance) }
   }
 
   nearest

@@ -74,13 +74,14 @@ pub fn Race.advance(edit self, controls: [Controls]) {
   }
 }
 
-// The vines from first place to last. Those that haven't arrived go by how near they are.
+// The vines from first place to last. Those that haven't arrived go by height, and then by how
+// near they are to the patch.
 pub fn Race.standings(self) -> List<Species> {
   claim is_permutation(result, Species.all)
 
   Species.all.sorted_by(species => {
-    arrival = @arrivals.get(species)
-    distance = @vine(species).shoot.stem_end.distance_to(courtyard.patch(arrival else @tick))
-    (arrival else Int.max_value(), distance.to_int_clamped())
+    end = @vine(species).shoot.stem_end
+    arrival = @arrivals.get(species) else Int.max_value()
+    (arrival, end.y.ordered_bits(), end.distance_to(courtyard.patch(@tick)).ordered_bits())
   })
 }

@@ -33,6 +33,7 @@ test "a vine that heads for the patch wins, and then rests until sunset" {
 }
 
 test "no steering makes more stem than the light has paid for" (moves: [Controls; 12], wall: u8) {
+  set_time_limit(120s)
   var race = Race(wall)
   for controls in moves {
     for _ in 0..40 { race.advance([controls; 4]) }

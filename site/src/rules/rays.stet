@@ -7,8 +7,8 @@
 import ./species { Species }
 
 pub const lane_width = 8
-pub const ray_length = 300
-const ray_spacing = 60
+pub const ray_length = 420
+const ray_spacing = 84
 
 // The rays fill a square of this size, in lanes that run side by side.
 pub const extent = 1680
@@ -28,7 +28,7 @@ pub fn landing_of(ray: Int) -> Int {
 }
 
 // Neighboring lanes are out of step, so that a shadow fades smoothly.
-fn stagger(lane: Int) -> Int { lane * 24 % ray_spacing }
+fn stagger(lane: Int) -> Int { lane * 34 % ray_spacing }
 
 spec fn meets(ray: Int, blade: Blade) -> Bool {
   blade.across - blade.half_width <= across_of(ray) <= blade.across + blade.half_width

@@ -16,7 +16,7 @@ test "the nearer blade takes the rays that two share, whichever is listed first"
 }
 
 test "a shadow fades with distance" {
-  (distance, fed) = each((1, 0), (60, 5), (180, 15), (300, 25))
+  (distance, fed) = each((1, 0), (84, 5), (252, 15), (420, 25))
   expect harvest(cast([blade(:glory, 80, 500), blade(:bean, 80, 500 + distance)]), :bean) == fed
 }
 

@@ -45,7 +45,7 @@ test "a rival prefers sun to shade, and stolen sun most of all" {
   race = race_with_straggler()
   mind = Mind { race, species: :bindweed, sun_love: 1.0, spite: 1.0 }
   expect mind.victims() == [:glory]
-  expect score_of_crossing(mind, -60.0) < 0.0
+  expect score_of_crossing(mind, -84.0) < 0.0
   expect score_of_crossing(mind, 500.0).is_near(10.0, 0.001)
-  expect score_of_crossing(mind, 60.0).is_near(18.0, 0.001)
+  expect score_of_crossing(mind, 84.0).is_near(18.0, 0.001)
 }

@@ -1,0 +1,70 @@
+import test_tabs { css, role, wait }
+import ./playing { point_to, start_race }
+
+with test_tabs
+
+test "the panel shows what a seedling earns, spends and saves while it circles" {
+  tab = start_race()
+  tab.press("space")
+  wait(10s)
+
+  // Two seed leaves span 8 or 9 lanes. Each lane has 5 rays that are worth 12, 60 times a second,
+  // and 400 of light make a unit. Circling spends one unit in each tick.
+  expect tab.texts(css(".growth b"))[0] is "72 units a second" | "81 units a second"
+  [earned, spent, saved] = tab.texts(css(".growth dd")).filter_map(text => text.to_int()) else {
+    panic("there are three figures")
+  }
+
+  expect 720 <= earned <= 810 and 585 <= spent <= 600 and saved == earned - spent
+  expect tab.texts(role(:timer)) == ["Sunset in 70 s"]
+}
+
+test "a player who stays in the pot is last, and is told what to do" {
+  tab = start_race()
+  expect tab.texts(css(".advice")) == ["Put your circle over a cane or a string."]
+  tab.press("space")
+  wait(3s)
+  expect tab.texts(css(".advice")) == ["Your sweep touches nothing. Widen it or lean it."]
+  expect tab.texts(css(".standings b"))[3] == "You"
+}
+
+test "the standings are in order of height" {
+  tab = start_race()
+  point_to(tab, 600, 400)
+  wait(12s)
+  heights = [1, 2, 3, 4].filter_map(place => {
+    tab.attribute(css(".standings li:nth-child({place}) progress"), "value")?.to_int()
+  })
+
+  expect heights == heights.sorted().reversed() and heights[0] > heights[3]
+}
+
+test "the top of the first cane is 9% of the way up" {
+  tab = start_race()
+  point_to(tab, -100, 1160)
+  wait(6s)
+  expect tab.attribute(css(".standings .glory progress"), "value") == "9"
+}
+
+test "nothing grows while the race is paused" {
+  tab = start_race()
+  wait(1s)
+  tab.click("Pause")
+  before = tab.texts(css(".growth dd"))
+  wait(3s)
+  expect tab.texts(css(".growth dd")) == before
+  tab.press("escape")
+  wait(1s)
+  expect tab.texts(role(:timer)) == ["Sunset in 78 s"]
+}
+
+test "a paused race can be started again, or left" {
+  tab = start_race()
+  wait(2s)
+  tab.press("p")
+  tab.click("Start again")
+  expect tab.texts(css(".growth dd")) == ["0", "0", "0"]
+  tab.press("p")
+  tab.click("Leave the race")
+  expect tab.is_visible("Start climbing")
+}

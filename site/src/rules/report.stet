@@ -1,0 +1,66 @@
+// The figures and the words that describe a race.
+import ./courtyard { ticks_per_second }
+import ./ledger { light_per_unit }
+import ./race { Race }
+import ./rays
+import ./species { Species, player }
+
+pub type Condition = arrived(tick: Int) | shaded(by: Species) | circling | sprinting | climbing
+
+pub fn condition(race: Race, species: Species) -> Condition {
+  vine = race.vine(species)
+  if race.arrivals.get(species) is some(tick) { return :arrived(tick) }
+  if race.daylight.shader_of(vine.shoot.plant) is some(rival) { return :shaded(rival) }
+  if vine.shoot.activity == :circling { return :circling }
+  if vine.ledger.saved() > 0 { :sprinting } else { :climbing }
+}
+
+pub fn Condition.label(self) -> Text {
+  match self {
+    :arrived(tick) => time(tick)
+    :shaded(rival) => if rival == player { "in your shade" } else { "shaded" }
+    :circling => "circling"
+    :sprinting => "sprinting"
+    :climbing => "climbing"
+  }
+}
+
+// How far a vine is from its pot to the level of the sun patch. It's only 100 once it has arrived.
+pub fn percent_climbed(race: Race, species: Species) -> Int {
+  if race.has_arrived(species) { return 100 }
+  ground = courtyard.pot(species).y
+  share = (ground - race.vine(species).shoot.stem_end.y) / (ground - courtyard.patch_level)
+  (100.0 * share).to_int_clamped(low: 0, high: 99)
+}
+
+// The units of growth that a vine would earn in a second of the light that it has now.
+pub fn income(race: Race, species: Species) -> Int {
+  if race.has_arrived(species) { return 0 }
+  rays.harvest(race.daylight.stops, species) * ticks_per_second / light_per_unit
+}
+
+pub fn seconds_of_daylight(race: Race) -> Int {
+  (courtyard.sunset - race.tick).ceil_div(ticks_per_second)
+}
+
+pub fn time(ticks: Int) -> Text { "{courtyard.seconds(ticks).to_fixed(1)} s" }
+
+// The one thing that the player most needs to hear.
+pub fn advice(race: Race) -> Text {
+  shoot = race.vine(player).shoot
+  if race.has_arrived(player) { return "You're in the sun patch!" }
+  if shoot.activity == :circling and shoot.forecast(shoot.sweep, race.trellis) is none {
+    return "Your sweep touches nothing. Widen it or lean it."
+  }
+
+  if condition(race, player) is :shaded(rival) {
+    return "{rival.label} is taking your sun. Get out from under it."
+  }
+
+  if Species.all.first_where(rival => condition(race, rival) == :shaded(player)) is some(rival) {
+    return "{rival.label} is starving in your shade!"
+  }
+
+  if shoot.catches == 0 { return "Put your circle over a cane or a string." }
+  "Slant across the rays to catch more of them."
+}
