@@ -80,7 +80,19 @@ progress::-moz-progress-bar { background: var(--flower, var(--sun)) }
 .standings .shaded span { padding: 0 8px; border-radius: 10px; color: #fff; background: #57479c }
 .standings progress { grid-column: 1 / -1 }
 
-.growth { display: grid; gap: 8px; padding: 12px 14px; border-radius: 12px; background: #ffffff0e }
+.growth, .time-lapse { display: grid; gap: 8px; padding: 12px 14px; border-radius: 12px; background: #ffffff0e }
 .growth dl { display: grid; grid-template-columns: repeat(3, 1fr); margin: 0 }
 .growth dt { font-size: 0.85rem; color: var(--sage) }
 .growth dd { margin: 0; font-size: 1.15rem; font-variant-numeric: tabular-nums }
+
+.panel h1:focus { outline: none }
+.phase-finished h1 { font-size: 2rem }
+
+.placings { --border: #ffffff1c }
+.placings :is(table, thead, tr, th, td) { background: none }
+.placings :is(th, td) { padding-inline: 5px; white-space: nowrap }
+.placings b { color: var(--flower) }
+
+.time-lapse h2 { margin: 0; font-size: 1.15rem; color: var(--sun) }
+.time-lapse input { flex: 1; min-width: 0 }
+.time-lapse p { width: 3.2em; text-align: end }

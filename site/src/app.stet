@@ -2,6 +2,7 @@
 import widgets/shortcuts { Command }
 import ./game
 import ./racing { Advice, Racing }
+import ./results { Results }
 import ./stage { Stage }
 import ./steering
 import ./welcome { Welcome }
@@ -47,8 +48,9 @@ view Page() {
     </div>
     <aside class="panel">
       match game.phase {
-        :welcome | :finished => <Welcome/>
+        :welcome => <Welcome/>
         :racing | :paused => <Racing/>
+        :finished => <Results/>
       }
     </aside>
   </main>

@@ -1,5 +1,6 @@
 // The race that's on the wall, and the passing of its time.
 import ./rules/courtyard { ticks_per_second }
+import ./rules/film { Film }
 import ./rules/race { Race }
 import ./rules/rival { Skill }
 import ./rules/shoot { Controls }
@@ -14,6 +15,7 @@ pub type Phase = welcome | racing | paused | finished
 
 pub var phase = Phase.welcome
 pub var race = Race(1)
+pub var film = Film(@race)
 pub var skill = Skill.gentle
 
 // A frame is seldom a whole number of ticks, so the rest is carried over.
@@ -28,6 +30,7 @@ pub fn leave() { begin(:welcome) }
 
 fn begin(next: Phase) {
   @race = Race(1)
+  @film = Film(@race)
   @ticks_due = 0.0
   @phase = next
   steering.reset()
@@ -64,6 +67,7 @@ fn speed() -> F64 {
 fn advance() {
   controls = Species.all.map(species => controls_of(species))
   @race.advance(controls)
+  if @phase == :racing { @film.watch(@race) }
 }
 
 fn controls_of(species: Species) -> Controls {

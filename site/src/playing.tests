@@ -1,5 +1,5 @@
 // Helpers for the tests that play the game.
-import test_tabs { BrowserTab, TestColor, css, open_tab }
+import test_tabs { BrowserTab, TestColor, becomes_true, css, open_tab }
 import ./paint/camera { Camera }
 import ./rules/vector { Vector }
 
@@ -39,3 +39,14 @@ pub fn shows(tab: BrowserTab, x: Int, y: Int, is_wanted: fn(TestColor) -> Bool) 
 
 pub fn is_white(color: TestColor) -> Bool { min(color.r, min(color.g, color.b)) > 205 }
 pub fn is_blue(color: TestColor) -> Bool { color.b > color.r + 100 and color.b > color.g + 60 }
+
+// The widest sweep, straight up, happens to beat gentle rivals on the first two walls.
+pub fn climb_straight_up(tab: BrowserTab) {
+  tab.key_down("up")
+  wait_for_results(tab)
+  tab.key_up("up")
+}
+
+pub fn wait_for_results(tab: BrowserTab) {
+  expect becomes_true(90s, () => tab.is_visible("Race again"))
+}

@@ -38,9 +38,7 @@ view Standing(species: Species) {
   live climbed = report.percent_climbed(game.race, species)
 
   <li class={species.name} class.shaded={@condition is :shaded(_)}>
-    <b>
-      if species == player { "You" } else { {species.label} }
-    </b>
+    <b>{report.name(species)}</b>
     <span>{@condition.label()}</span>
     <progress aria-label="{species.label}'s height" max="100" value={@climbed}></progress>
   </li>

@@ -9,6 +9,7 @@ import ./rules/scene { Scene }
 import ./rules/species { player }
 import ./rules/vector { Vector }
 import ./steering
+import ./time_lapse
 
 pub var shows_whole_wall = false
 
@@ -16,6 +17,7 @@ pub fn toggle_zoom() { @shows_whole_wall = not @shows_whole_wall }
 
 pub view Stage() {
   <canvas
+    id="wall"
     role="img"
     aria-label="The courtyard wall"
     class.steering={game.is_steering}
@@ -41,7 +43,7 @@ fn animate(canvas: HTMLCanvasElement) {
       steering.follow_pointer(camera, game.race.vine(player).shoot)
     }
 
-    game.pass_time(seconds)
+    if game.phase == :finished { time_lapse.pass_time(seconds) } else { game.pass_time(seconds) }
     camera = camera.eased_toward(wanted_camera(canvas), seconds)
     paint(easel, camera)
   }
@@ -55,9 +57,17 @@ fn wanted_camera(canvas: HTMLCanvasElement) -> Camera {
 
 fn paint(easel: Easel, camera: Camera) {
   easel.frame(camera, min(window.device_pixel_ratio, 2.0))
-  easel.paint(Scene(game.race), camera)
+  easel.paint(current_scene(), camera)
   if game.is_steering {
     aim.paint(easel.pen, game.race.vine(player).shoot, steering.sweep, game.race.trellis)
     aim.paint_signpost(easel.pen, courtyard.patch(game.race.tick), camera)
+  }
+}
+
+fn current_scene() -> Scene {
+  if game.phase == :finished {
+    game.film.scene(time_lapse.frame, game.race)
+  } else {
+    Scene(game.race)
   }
 }

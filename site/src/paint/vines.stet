@@ -1,14 +1,12 @@
 // Stems, leaves, flowers and tips.
 import browser
 import ../rules/daylight { Daylight }
-import ../rules/plant { Leaf, Plant, young_leaves }
+import ../rules/plant { Leaf, Plant, ticks_to_bloom, young_leaves }
 import ../rules/scene { Figure }
 import ../rules/species { Species }
 import ../rules/vector { Vector }
 import ./flowers
 import ./shapes { Color, Pen, disc, ink, placed, silhouette, trace_line }
-
-const ticks_to_bloom = 70.0
 
 // A leaf's outline runs from its base at -10 to its point at 10.
 const heart = "M-7 0C-14 -7 -1 -11 11 0C-1 11 -14 7 -7 0Z"
@@ -79,13 +77,14 @@ fn facing(leaf: Leaf, index: Int) -> F64 {
   if offset.abs() > 6.0 { offset.sign() } else if index % 4 < 2 { 1.0 } else { -1.0 }
 }
 
-// A flower opens by every other leaf as it grows old, and a great one in the sun patch.
+// A flower opens by every other leaf as it grows old. In the sun patch the rest open, and a great
+// one.
 pub fn paint_flowers(pen: Pen, figure: Figure, tick: Int) {
   plant = figure.plant
-  for index in 3..plant.leaves.size - young_leaves by 2 {
-    leaf = plant.leaves[index]
-    center = leaf.joint + Vector.leaning(F64(index) * 67.0) * 10.0
-    size = (1.25 + 0.25 * F64(index).sin()) * bloom(tick - plant.leaves[index + young_leaves].born)
+  for index in 3..plant.leaves.size - 1 by 2 {
+    opened = plant.leaves.get(index + young_leaves)?.born else figure.pose.arrival else continue
+    center = plant.leaves[index].joint + Vector.leaning(F64(index) * 67.0) * 14.0
+    size = (1.25 + 0.25 * F64(index).sin()) * bloom(tick - opened)
     flowers.paint(pen, plant.species, center, size)
   }
 
@@ -94,7 +93,7 @@ pub fn paint_flowers(pen: Pen, figure: Figure, tick: Int) {
   }
 }
 
-fn bloom(age: Int) -> F64 { (F64(age) / ticks_to_bloom).clamp(0.0, 1.0).sqrt() }
+fn bloom(age: Int) -> F64 { (F64(age) / F64(ticks_to_bloom)).clamp(0.0, 1.0).sqrt() }
 
 // The bare end of a vine bows as it swings round, and pulls straight once it has caught hold.
 pub fn paint_tip(pen: Pen, figure: Figure) {

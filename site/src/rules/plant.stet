@@ -8,6 +8,7 @@ pub const young_worth = 12
 const old_worth = 1
 
 pub const leaf_radius = 18.0
+pub const ticks_to_bloom = 70
 const ticks_to_open = 40
 const leaf_spacing = 23.0
 const stalk_length = 16.0

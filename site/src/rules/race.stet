@@ -1,6 +1,7 @@
 // Four vines on one wall, which race until they've all reached the sun patch or the sun has set.
 import ./courtyard
 import ./daylight { Daylight, Sun }
+import ./plant { ticks_to_bloom }
 import ./rays { Blade, harvest, is_first_met, ray_count }
 import ./shoot { Controls }
 import ./species { Species }
@@ -41,7 +42,11 @@ pub fn Race.vine(self, species: Species) -> read Vine { @vines[Int(species)] }
 
 pub fn Race.has_arrived(self, species: Species) -> Bool { @arrivals.has(species) }
 
-pub fn Race.is_over(self) -> Bool { @tick >= courtyard.sunset or @arrivals.size == @vines.size }
+// The last vine to arrive is given time to flower.
+pub fn Race.is_over(self) -> Bool {
+  in_flower = @arrivals.count((_, arrival) => arrival + ticks_to_bloom <= @tick)
+  in_flower == @vines.size or @tick >= courtyard.sunset
+}
 
 // Moves on by one tick, given each vine's controls. A vine that has arrived rests, though its
 // leaves still cast shade.

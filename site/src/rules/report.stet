@@ -64,3 +64,30 @@ pub fn advice(race: Race) -> Text {
   if shoot.catches == 0 { return "Put your circle over a cane or a string." }
   "Slant across the rays to catch more of them."
 }
+
+pub fn name(species: Species) -> Text {
+  if species == player { "You" } else { species.label }
+}
+
+// Vines that arrive in the same tick share a place.
+pub fn place(race: Race, species: Species) -> Int {
+  if race.arrivals.get(species) is some(tick) {
+    return 1 + race.arrivals.count((_, other) => other < tick)
+  }
+
+  1 + (race.standings().find(species) else panic("every vine has a standing"))
+}
+
+pub fn finish(race: Race, species: Species) -> Text {
+  race.arrivals.get(species).map(time) else "{percent_climbed(race, species)}% up"
+}
+
+pub fn verdict(race: Race) -> Text {
+  if not race.has_arrived(player) { return "The sun set on you" }
+  match place(race, player) {
+    1 => "The sun patch is yours!"
+    2 => "You came second"
+    3 => "You came third"
+    else => "You came last"
+  }
+}

@@ -1,0 +1,61 @@
+// The panel after a race.
+import fields
+import extra/data_table { column }
+import ./game
+import ./rules/courtyard
+import ./rules/report
+import ./rules/species { Species, player }
+import ./time_lapse { TimeLapse }
+
+data Row { place: Int, species: Species, finish: Text, shading: Text, shaded: Text }
+Row is fields.Fields
+
+fn row_for(species: Species) -> Row {
+  Row {
+    place: report.place(game.race, species),
+    species,
+    finish: report.finish(game.race, species),
+    shading: whole_seconds(game.film.ticks_shading(species)),
+    shaded: whole_seconds(game.film.ticks_shaded(species)),
+  }
+}
+
+fn whole_seconds(ticks: Int) -> Text { "{courtyard.seconds(ticks).to_fixed(0)} s" }
+
+pub view Results() {
+  live ledger = game.race.vine(player).ledger
+
+  // The focus comes here, so that a late press of Space doesn't start another race.
+  <h1 tabindex="-1" autofocus>{report.verdict(game.race)}</h1>
+  <p class="summary">
+    "Your leaves earned {@ledger.earned().with_commas()} units of growth, "
+    "and you spent {@ledger.spent.with_commas()}."
+  </p>
+  <Placings/>
+  <TimeLapse/>
+  <div class="actions">
+    <button class="primary" on.click={game.start()}>"Race again"</button>
+    <button on.click={game.leave()}>"Change rivals"</button>
+  </div>
+}
+
+view Placings() {
+  live rows = game.race.standings().map(species => row_for(species))
+  live columns = [
+    column("species", "Vine", sortable: false),
+    column("finish", "Finish", sortable: false, numeric: true),
+    column("shading", "Shading", sortable: false, numeric: true),
+    column("shaded", "Shaded", sortable: false, numeric: true),
+  ]
+  live table = data_table.table(@rows, row => row.species.name, @columns)
+
+  <data_table.Table table={@table} label="Results" cards={false} class="placings">
+    view cell(row, field) {
+      if field == "species" {
+        <b class={row.species.name}>"{row.place}. {report.name(row.species)}"</b>
+      } else {
+        "{@table.cell_text(row, field)}"
+      }
+    }
+  </data_table.Table>
+}

@@ -1,0 +1,98 @@
+import test_tabs { TestColor, becomes_true, css, role, wait }
+import ./playing { climb_straight_up, is_blue, open_game, shows, start_race, wait_for_results }
+import ./rules/film { Film }
+import ./rules/race { Race }
+import ./rules/rival { Skill }
+import ./rules/shoot { Controls }
+import ./rules/sweep { Sweep }
+
+with test_tabs
+
+// The same race as `climb_straight_up`, run on the rules alone.
+fn race_without_page(skill: Skill) -> (Race, Film) {
+  var race = Race(1)
+  var film = Film(race)
+  while not race.is_over() {
+    rivals = Species.all[1..].map(species => rival.controls(race, species, skill))
+    race.advance([Controls { sweep: Sweep { reach: 170 } }] + rivals)
+    film.watch(race)
+  }
+
+  (race, film)
+}
+
+test "the results are those of the race that was played, against the rivals that were chosen" {
+  set_time_limit(180s)
+  (skill, verdict) =
+    each((Skill.gentle, "The sun patch is yours!"), (Skill.ruthless, "You came second"))
+  tab = open_game()
+  tab.click(skill.label)
+  tab.click("Start climbing")
+  climb_straight_up(tab)
+  expect tab.texts(css("h1")) == [verdict]
+
+  (race, film) = race_without_page(skill)
+  rows = tab.texts(css("tbody tr"))
+  expect rows.size == 4
+  for index, species in race.arrivals.keys() {
+    name = if species == :glory { "You" } else { species.label }
+    seconds = (F64(race.arrivals.values()[index]) / 60.0).to_fixed(1)
+    shade = "{(film.ticks_shading(species) + 30) / 60} s {(film.ticks_shaded(species) + 30) / 60} s"
+    expect rows[index] == "{index + 1}. {name} {seconds} s {shade}"
+  }
+
+  ledger = race.vines[0].ledger
+  (earned, spent) = ((ledger.light / 400).with_commas(), ledger.spent.with_commas())
+  expect tab.texts(css(".summary"))
+    == ["Your leaves earned {earned} units of growth, and you spent {spent}."]
+}
+
+test "a vine that never leaves its pot sees the sun set, and can race again" {
+  set_time_limit(180s)
+  tab = start_race()
+  tab.press("space")
+  wait_for_results(tab)
+  tab.press("space")
+  expect tab.texts(css("h1")) == ["The sun set on you"]
+  expect tab.texts(css("tbody tr"))[3].starts_with("4. You 0% up")
+
+  // It spent one unit in each of the day's 4,800 ticks at most, and earned more.
+  expect tab.has_text(css(".summary"), "you spent 4,")
+  tab.click("Race again")
+  wait(1s)
+  expect tab.texts(role(:timer)) == ["Sunset in 79 s"]
+}
+
+fn is_sunny(color: TestColor) -> Bool { color.r > 240 and color.g > 220 }
+
+test "the time-lapse plays the race again, and can be stopped, wound and saved" {
+  set_time_limit(180s)
+  tab = start_race()
+  climb_straight_up(tab)
+  tab.click("Stop the time-lapse")
+  stopped_at = tab.texts(role(:timer))
+  wait(1s)
+  expect tab.texts(role(:timer)) == stopped_at
+
+  // The winner's great flower is only there at the end, and the patch starts on the right.
+  (race, _) = race_without_page(:gentle)
+  crown = race.vines[0].shoot.stem_end
+  (x, y) = (crown.x.to_int_clamped() - 14, crown.y.to_int_clamped())
+  tab.type("Moment in the race", "0")
+  wait(250ms)
+  expect not shows(tab, x, y, is_blue) and shows(tab, 780, 45, is_sunny)
+
+  tab.click("Play the time-lapse")
+  wait(2s)
+  expect tab.texts(role(:timer)) == ["14.0 s"]
+  wait(12s)
+  expect tab.texts(role(:timer)) == ["{(F64(race.tick) / 60.0).to_fixed(1)} s"]
+  expect shows(tab, x, y, is_blue) and not shows(tab, 780, 45, is_sunny)
+
+  tab.click("Save picture")
+  expect becomes_true(5s, () => tab.downloads().size == 1)
+  expect tab.downloads()[0].body[1..4] == "PNG".bytes
+
+  tab.click("Play the time-lapse")
+  expect tab.texts(role(:timer)) == ["0.0 s"]
+}

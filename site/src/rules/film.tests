@@ -1,0 +1,48 @@
+import ./rival
+
+fn advance(edit race: Race, edit film: Film) {
+  race.advance(Species.all.map(species => rival.controls(race, species, :gentle)))
+  film.watch(race)
+}
+
+test "the time-lapse shows each moment just as it was, up to the very last" {
+  var race = Race(3), seen = List<(Int, Scene)>()
+  var film = Film(race)
+  while not race.is_over() {
+    if race.tick % 500 == 0 { seen.push((race.tick / 4, Scene(race))) }
+    advance(edit race, edit film)
+  }
+
+  seen.push((film.last_frame(), Scene(race)))
+  for (frame, original) in seen {
+    replayed = film.scene(frame, race)
+    expect replayed.tick == original.tick and replayed.daylight == original.daylight
+    for index, figure in original.figures {
+      expect replayed.figures[index]
+        == Figure { ..figure, plant: Plant { ..figure.plant, bare_length: 0.0 } }
+    }
+  }
+}
+
+test "the times in shade agree with a count that's kept at every tick" {
+  var race = Race(1), shading = [0; 4], shaded = [0; 4]
+  var film = Film(race)
+  while not race.is_over() {
+    advance(edit race, edit film)
+    var shaders = Set<Species>()
+    for index, vine in race.vines {
+      if race.has_arrived(vine.species()) { continue }
+      shaders.add(race.daylight.shader_of(vine.shoot.plant) else continue)
+      shaded[index] += 1
+    }
+
+    for species in shaders { shading[Int(species)] += 1 }
+  }
+
+  // The film only sees every fourth tick, and the page shows whole seconds.
+  expect shaded.sum() > 600
+  for index, species in Species.all {
+    expect (film.ticks_shading(species) - shading[index]).abs() < 30
+    expect (film.ticks_shaded(species) - shaded[index]).abs() < 30
+  }
+}
