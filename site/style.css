@@ -96,3 +96,5 @@ progress::-moz-progress-bar { background: var(--flower, var(--sun)) }
 .time-lapse h2 { margin: 0; font-size: 1.15rem; color: var(--sun) }
 .time-lapse input { flex: 1; min-width: 0 }
 .time-lapse p { width: 3.2em; text-align: end }
+
+.record { font-size: 0.85rem; color: var(--sage); text-align: center }

@@ -2,9 +2,12 @@
 import ./rules/courtyard { ticks_per_second }
 import ./rules/film { Film }
 import ./rules/race { Race }
+import ./rules/records { Record }
+import ./rules/report
 import ./rules/rival { Skill }
 import ./rules/shoot { Controls }
 import ./rules/species { Species, player }
+import ./saved
 import ./steering
 
 // On the first screen the vines race by themselves, and rush through this much of the day.
@@ -14,22 +17,34 @@ const most_ticks_per_frame = 60.0
 pub type Phase = welcome | racing | paused | finished
 
 pub var phase = Phase.welcome
-pub var race = Race(1)
+
+// This is read just once, so that a choice in another tab can't change a race that's under way.
+pub var contest = saved.last_contest
+pub var race = Race(@contest.wall)
 pub var film = Film(@race)
-pub var skill = Skill.gentle
 
 // A frame is seldom a whole number of ticks, so the rest is carried over.
 var ticks_due = 0.0
 
 pub live is_steering = @phase is :racing | :paused and not @race.has_arrived(player)
 
-pub fn choose_skill(chosen: Skill) { @skill = chosen }
+pub fn choose_skill(skill: Skill) {
+  @contest.skill = skill
+  saved.remember_contest(@contest)
+}
+
+// Moves along by this many walls. The first comes again after the last.
+pub fn change_wall(step: Int) {
+  @contest.wall = (@contest.wall - 1 + step).floor_mod(saved.wall_count) + 1
+  saved.remember_contest(@contest)
+  begin(:welcome)
+}
 
 pub fn start() { begin(:racing) }
 pub fn leave() { begin(:welcome) }
 
 fn begin(next: Phase) {
-  @race = Race(1)
+  @race = Race(@contest.wall)
   @film = Film(@race)
   @ticks_due = 0.0
   @phase = next
@@ -67,11 +82,18 @@ fn speed() -> F64 {
 fn advance() {
   controls = Species.all.map(species => controls_of(species))
   @race.advance(controls)
-  if @phase == :racing { @film.watch(@race) }
+  if @phase == :welcome { return }
+  @film.watch(@race)
+  if @race.arrivals.get(player) == @race.tick { arrive() }
+}
+
+fn arrive() {
+  is_won = report.place(@race, player) == 1
+  saved.remember_finish(Record { wall: @contest.wall, skill: @contest.skill, ticks: @race.tick, is_won })
 }
 
 fn controls_of(species: Species) -> Controls {
   if @phase == :welcome { return rival.controls(@race, species, :keen) }
   if species == player { return steering.controls_for_next_tick() }
-  rival.controls(@race, species, @skill)
+  rival.controls(@race, species, @contest.skill)
 }

@@ -4,8 +4,8 @@ import ./paint/camera { Camera }
 import ./rules/vector { Vector }
 
 // Four frames a second is the fewest at which the game keeps time.
-pub fn open_game(address: Str = "/") -> BrowserTab {
-  tab = open_tab(address)
+pub fn open_game() -> BrowserTab {
+  tab = open_tab("/")
   tab.set_frame_rate(4)
   tab
 }

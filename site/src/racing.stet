@@ -13,7 +13,7 @@ const ample_income = 300
 
 pub view Racing() {
   <header class="setting">
-    <h1>"Wall 1"</h1>
+    <h1>"Wall {game.contest.wall}"</h1>
     <p role="timer">"Sunset in {report.seconds_of_daylight(game.race)} s"</p>
   </header>
   <ol class="standings" aria-label="Standings">

@@ -5,6 +5,7 @@ import ./game
 import ./rules/courtyard
 import ./rules/report
 import ./rules/species { Species, player }
+import ./saved { BestTime }
 import ./time_lapse { TimeLapse }
 
 data Row { place: Int, species: Species, finish: Text, shading: Text, shaded: Text }
@@ -35,8 +36,10 @@ pub view Results() {
   <TimeLapse/>
   <div class="actions">
     <button class="primary" on.click={game.start()}>"Race again"</button>
+    <button on.click={game.change_wall(1)}>"Next wall"</button>
     <button on.click={game.leave()}>"Change rivals"</button>
   </div>
+  <BestTime contest={game.contest}/>
 }
 
 view Placings() {

@@ -1,7 +1,9 @@
 // The panel on the first screen.
+import icons { Icon }
 import widgets/shortcuts { KeyCaps }
 import ./game
 import ./rules/rival { Skill }
+import ./saved { BestTime }
 
 pub view Welcome() {
   <h1>"Race for the Sun Patch"</h1>
@@ -10,16 +12,25 @@ pub view Welcome() {
     ". Beat three rival vines to the patch of sun at the top of the wall."
   </p>
   <div class="setting">
+    <span>"Trellis"</span>
+    <div class="setting">
+      <button class="icon ghost" aria-label="Previous wall" on.click={game.change_wall(-1)}><Icon name={icons.chevron_left}/></button>
+      <b role="status">"Wall {game.contest.wall}"</b>
+      <button class="icon ghost" aria-label="Next wall" on.click={game.change_wall(1)}><Icon name={icons.chevron_right}/></button>
+    </div>
+  </div>
+  <div class="setting">
     <span>"Rivals"</span>
     <div class="segmented" role="group" aria-label="Rivals">
       for skill in Skill.all {
-        <button aria-pressed={game.skill == skill} on.click={game.choose_skill(skill)}>
+        <button aria-pressed={game.contest.skill == skill} on.click={game.choose_skill(skill)}>
           {skill.label}
         </button>
       }
     </div>
   </div>
   <button class="primary large" autofocus on.click={game.start()}>"Start climbing"</button>
+  <BestTime contest={game.contest}/>
   <HowToPlay/>
 }
 

@@ -1,5 +1,6 @@
 // How a rival picks its next support. It can read the race, but all that it can give back is the
 // same controls that the player has.
+import json { Json }
 import ./courtyard
 import ./race { Race }
 import ./shoot { Controls, crossing_stride }
@@ -13,6 +14,8 @@ pub table Skill | label: Str | ticks_per_thought: Int | plans_ahead: Bool | spit
   keen          | "Keen"     | 120                    | false             | 0.6
   ruthless      | "Ruthless" | 20                     | true              | 1.0
 }
+
+pub Skill is Json
 
 // How much a species wants sun on its own leaves, and how much it wants shade on the others'.
 table temperament(species: Species) -> (F64, F64) {

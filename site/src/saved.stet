@@ -1,0 +1,37 @@
+// What the browser remembers between visits.
+import json { Json }
+import storage
+import ./rules/records { Record }
+import ./rules/report
+import ./rules/rival { Skill }
+
+pub const wall_count = 99
+pub type WallNumber = Int where 1 <= it <= wall_count
+
+// The wall to race on, and the rivals to race against.
+pub data Contest { wall: WallNumber = 1, skill: Skill = :gentle }
+pub Contest is Json
+
+data Progress { contest: Contest = Contest {}, records: List<Record> = [] }
+Progress is Json
+
+live progress = storage.slot("progress", Progress {})
+
+pub live last_contest = @progress.value.contest
+
+pub fn remember_contest(contest: Contest) { @progress.change(it => it.contest = contest) }
+
+pub fn remember_finish(finish: Record) {
+  @progress.change(it => records.add(edit it.records, finish))
+}
+
+pub view BestTime(contest: Contest) {
+  <p class="record">
+    if records.find(@progress.value.records, contest.wall, contest.skill) is some(best) {
+      if best.is_won { "★ Won. " }
+      "Your best here against {contest.skill.name} rivals is {report.time(best.ticks)}."
+    } else {
+      "You have no time here against {contest.skill.name} rivals yet."
+    }
+  </p>
+}
