@@ -27,7 +27,7 @@ body { margin: 0; background: var(--hedge) }
 
 .panel { display: flex; flex-direction: column; gap: 18px; padding: 24px; overflow-y: auto }
 .panel h1 { font-size: 2.3rem; line-height: 1.05; color: var(--sun) }
-.panel > * { flex-shrink: 0; margin: 0 }
+.panel > :not(dialog) { flex-shrink: 0; margin: 0 }
 
 /* Each species has the color of its flower. */
 .glory { --flower: #8fb0ff }
@@ -98,3 +98,22 @@ progress::-moz-progress-bar { background: var(--flower, var(--sun)) }
 .time-lapse p { width: 3.2em; text-align: end }
 
 .record { font-size: 0.85rem; color: var(--sage); text-align: center }
+
+/* On a narrow screen, the wall goes above the panel. */
+@media (width < 820px) and (orientation: portrait) {
+  .game { grid-template: minmax(0, 1fr) auto / minmax(0, 1fr) }
+  .panel { max-height: 48dvh; gap: 10px; padding: 12px 14px }
+  .panel h1 { font-size: 1.7rem }
+  .placings :is(th, td) { height: auto; padding-block: 3px }
+  .phase-finished .summary { order: 1 }
+}
+
+/* Where room is short, a race keeps just what's needed at a glance. */
+@media (width < 820px), (height < 520px) {
+  .panel header h1 { font-size: 1.15rem }
+  .standings { grid-template-columns: 1fr 1fr; gap: 6px 14px; font-size: 0.72rem }
+  .standings b { overflow: hidden; text-overflow: ellipsis; white-space: nowrap }
+  .growth { gap: 3px; padding: 0; background: none }
+  .growth dl, .growth ~ .how { display: none }
+  .actions button { padding-inline: 8px }
+}

@@ -11,7 +11,7 @@ import ./saved
 import ./steering
 
 // On the first screen the vines race by themselves, and rush through this much of the day.
-const opening_rush = 30 * ticks_per_second
+const opening_rush = 38 * ticks_per_second
 const most_ticks_per_frame = 60.0
 
 pub type Phase = welcome | racing | paused | finished
@@ -89,7 +89,12 @@ fn advance() {
 
 fn arrive() {
   is_won = report.place(@race, player) == 1
-  saved.remember_finish(Record { wall: @contest.wall, skill: @contest.skill, ticks: @race.tick, is_won })
+  saved.remember_finish(Record {
+    wall: @contest.wall,
+    skill: @contest.skill,
+    ticks: @race.tick,
+    is_won,
+  })
 }
 
 fn controls_of(species: Species) -> Controls {

@@ -21,10 +21,11 @@ test "the panel shows what a seedling earns, spends and saves while it circles" 
 
 test "a player who stays in the pot is last, and is told what to do" {
   tab = start_race()
-  expect tab.texts(css(".advice")) == ["Put your circle over a cane or a string."]
+  expect tab.texts(css(".advice")) == ["Put your circle's edge on a cane or a string."]
   tab.press("space")
   wait(3s)
-  expect tab.texts(css(".advice")) == ["Your sweep touches nothing. Widen it or lean it."]
+  expect tab.texts(css(".advice"))
+    == ["Your sweep touches nothing. Lean it, widen it or narrow it."]
   expect tab.texts(css(".standings b"))[3] == "You"
 }
 

@@ -14,9 +14,13 @@ pub view Welcome() {
   <div class="setting">
     <span>"Trellis"</span>
     <div class="setting">
-      <button class="icon ghost" aria-label="Previous wall" on.click={game.change_wall(-1)}><Icon name={icons.chevron_left}/></button>
+      <button class="icon ghost" aria-label="Previous wall" on.click={game.change_wall(-1)}>
+        <Icon name={icons.chevron_left}/>
+      </button>
       <b role="status">"Wall {game.contest.wall}"</b>
-      <button class="icon ghost" aria-label="Next wall" on.click={game.change_wall(1)}><Icon name={icons.chevron_right}/></button>
+      <button class="icon ghost" aria-label="Next wall" on.click={game.change_wall(1)}>
+        <Icon name={icons.chevron_right}/>
+      </button>
     </div>
   </div>
   <div class="setting">
@@ -38,7 +42,8 @@ pub view HowToPlay() {
   <dl class="how">
     <dt>"Point to aim your sweep"</dt>
     <dd>
-      "Your tip circles until it touches a cane or a string, and twines along it. Or lean with "
+      "Your tip circles until it touches a cane or a string, and twines along it. "
+      "The blue arrow shows what it would catch. On a keyboard, lean with "
       <kbd>"←"</kbd> " "
       <kbd>"→"</kbd>
       ", widen with "

@@ -5,13 +5,13 @@ import ../rules/courtyard
 import ../rules/daylight { Daylight }
 import ../rules/rays { extent, lane_width, ray_length }
 import ../rules/vector { Vector }
-import ./shapes { Color, Pen, glow, ink, placed, trace_line }
+import ./shapes { Color, Pen, disc, glow, ink, placed, trace_line }
 
 const sheet_width = extent / lane_width
 const sheet_height = (extent + ray_length).ceil_div(lane_width)
-const rays_per_mote = 11
-const mote_speed = 3
-const mote_length = 26
+const rays_per_beam = 17
+const beam_speed = 2
+const beam_length = 130
 
 // Shade is painted on a small sheet, with one pixel for each lane. Stretching it softens its edges.
 pub fn new_shade_sheet() -> OffscreenCanvasRenderingContext2D? {
@@ -35,19 +35,24 @@ pub fn paint_shade(pen: Pen, sheet: OffscreenCanvasRenderingContext2D, daylight:
   })
 }
 
-// Streaks of light slide down some of the rays, and go out where those stop.
-pub fn paint_motes(pen: Pen, daylight: Daylight) {
+// Beams slide down some of the rays, and glint on the leaves that they feed.
+pub fn paint_beams(pen: Pen, daylight: Daylight) {
+  var glints = List<Vector>()
   pen.begin_path()
-  for ray in 0..daylight.stops.size by rays_per_mote {
+  for ray in 0..daylight.stops.size by rays_per_beam {
     landing = rays.landing_of(ray)
-    tail = landing - ray_length + (daylight.sun.tick * mote_speed + ray * ray * 7) % ray_length
-    head = min(tail + mote_length, daylight.stops[ray]?.depth else landing)
+    leaf_depth = daylight.stops[ray]?.depth
+    tail = landing - ray_length + (daylight.sun.tick * beam_speed + ray * ray * 11) % ray_length
+    head = min(tail + beam_length, leaf_depth else landing)
     if head <= tail { continue }
     across = F64(rays.across_of(ray))
-    trace_line(pen, daylight.sun.point(across, F64(tail)), daylight.sun.point(across, F64(head)))
+    front = daylight.sun.point(across, F64(head))
+    trace_line(pen, daylight.sun.point(across, F64(tail)), front)
+    if leaf_depth == head { glints.push(front) }
   }
 
-  ink(pen, 1.8, "#fff3b870")
+  ink(pen, 6.0, "#ffe68a2c")
+  for glint in glints { disc(pen, glint, 2.2, "#fffbd0e0") }
 }
 
 pub fn paint_patch(pen: Pen, tick: Int) {

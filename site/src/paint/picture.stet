@@ -11,6 +11,9 @@ import ./supports
 import ./vines
 import ./wall
 
+const bricks_top = -6.0
+const bricks_height = courtyard.height - bricks_top
+
 pub type Easel {
   pub readonly pen: Pen,
   bricks: CanvasPattern,
@@ -42,11 +45,27 @@ pub fn Easel.paint(self, scene: Scene, camera: Camera) {
   width = camera.size.x / camera.scale
   sky.paint(@pen, scene.tick, corner, width)
   wall.paint(@pen, @bricks, corner.x, width)
-  @paint_light(scene, corner.x, width)
+  @on_bricks(corner.x, width, () => {
+    block(
+      @pen,
+      corner.x,
+      bricks_top,
+      width,
+      bricks_height,
+      Color(0xb4401e).css(opacity: 0.35 * sky.dusk(scene.tick)),
+    )
+    light.paint_shade(@pen, @shade_sheet, scene.daylight)
+    light.paint_patch(@pen, scene.tick)
+  })
+
   wall.paint_paving(@pen, corner.x, width)
   sky.paint_cat(@pen, scene.tick)
 
-  for figure in scene.figures { vines.paint_stem(@pen, figure) }
+  for figure in scene.figures {
+    vines.paint_sprigs(@pen, figure, scene.tick)
+    vines.paint_stem(@pen, figure)
+  }
+
   supports.paint(@pen, scene.trellis)
   for figure in scene.figures {
     vines.paint_stem(@pen, figure, only_in_front: true)
@@ -54,20 +73,17 @@ pub fn Easel.paint(self, scene: Scene, camera: Camera) {
   }
 
   for figure in scene.figures { vines.paint_leaves(@pen, figure.plant, scene.daylight) }
+  @on_bricks(corner.x, width, () => light.paint_beams(@pen, scene.daylight))
   for figure in scene.figures { vines.paint_flowers(@pen, figure, scene.tick) }
   for figure in scene.figures { vines.paint_tip(@pen, figure) }
 }
 
 // Light and shade only show on the bricks.
-fn Easel.paint_light(self, scene: Scene, left: F64, width: F64) {
+fn Easel.on_bricks(self, left: F64, width: F64, paint: fn()) {
   placed(@pen, Vector {}, () => {
-    (top, height) = (-6.0, courtyard.height + 6.0)
     @pen.begin_path()
-    @pen.rect(left, top, width, height)
+    @pen.rect(left, bricks_top, width, bricks_height)
     @pen.clip()
-    block(@pen, left, top, width, height, Color(0xb4401e).css(opacity: 0.35 * sky.dusk(scene.tick)))
-    light.paint_shade(@pen, @shade_sheet, scene.daylight)
-    light.paint_patch(@pen, scene.tick)
-    light.paint_motes(@pen, scene.daylight)
+    paint()
   })
 }

@@ -35,6 +35,13 @@ pub fn trace_line(pen: Pen, from: Vector, to: Vector) {
   pen.line_to(to.x, to.y)
 }
 
+// A line that bulges to its left if `bow` is positive.
+pub fn trace_bow(pen: Pen, from: Vector, to: Vector, bow: F64) {
+  bend = from + (to - from) * 0.7 + (to - from).turned_left() * bow
+  pen.move_to(from.x, from.y)
+  pen.quadratic_curve_to(bend.x, bend.y, to.x, to.y)
+}
+
 // Strokes the path that has been traced.
 pub fn ink(pen: Pen, width: F64, color: Str) {
   pen.line_width = width

@@ -1,12 +1,15 @@
 // Stems, leaves, flowers and tips.
 import browser
 import ../rules/daylight { Daylight }
-import ../rules/plant { Leaf, Plant, ticks_to_bloom, young_leaves }
+import ../rules/plant { Leaf, Plant, ticks_to_bloom }
 import ../rules/scene { Figure }
 import ../rules/species { Species }
 import ../rules/vector { Vector }
 import ./flowers
-import ./shapes { Color, Pen, disc, ink, placed, silhouette, trace_line }
+import ./shapes { Color, Pen, disc, ink, placed, silhouette, trace_bow, trace_line }
+
+const ticks_to_bud = 420
+const golden_angle = 137.5
 
 // A leaf's outline runs from its base at -10 to its point at 10.
 const heart = "M-7 0C-14 -7 -1 -11 11 0C-1 11 -14 7 -7 0Z"
@@ -77,19 +80,52 @@ fn facing(leaf: Leaf, index: Int) -> F64 {
   if offset.abs() > 6.0 { offset.sign() } else if index % 4 < 2 { 1.0 } else { -1.0 }
 }
 
-// A flower opens by every other leaf as it grows old. In the sun patch the rest open, and a great
-// one.
+// Each leaf is followed by a flower or a curl. These catch no light and hold nothing.
+data Sprig { joint: Vector, end: Vector, size: F64, is_flower: Bool }
+
+// They come when their leaves are a few seconds old, or all at once in the sun patch.
+fn sprigs(figure: Figure, tick: Int) -> List<Sprig> {
+  var found = List<Sprig>()
+  for index, leaf in figure.plant.leaves {
+    grown = bloom(tick - min(leaf.born + ticks_to_bud, figure.pose.arrival else tick))
+    if index < 3 or grown == 0.0 { continue }
+    length = 36.0 + 22.0 * (F64(index) * 1.7).sin()
+    end = leaf.joint + Vector.leaning(F64(index) * golden_angle) * (length * grown)
+    size = (1.25 + 0.3 * F64(index).sin()) * grown
+    found.push(Sprig { joint: leaf.joint, end, size, is_flower: index % 3 != 0 })
+  }
+
+  found
+}
+
+pub fn paint_sprigs(pen: Pen, figure: Figure, tick: Int) {
+  pen.begin_path()
+  for sprig in sprigs(figure, tick) {
+    trace_bow(pen, sprig.joint, sprig.end, 0.25)
+    if not sprig.is_flower { trace_curl(pen, sprig) }
+  }
+
+  look = look_of(figure.plant.species)
+  ink(pen, 1.8, look.shaded.mixed(look.sunlit, 0.3).css())
+}
+
+fn trace_curl(pen: Pen, sprig: Sprig) {
+  var point = sprig.end, heading = (sprig.end - sprig.joint).lean() + 20.0
+  for step in 0..16 {
+    heading += 24.0 + 1.5 * F64(step)
+    point += Vector.leaning(heading) * (sprig.size * (5.0 - 0.24 * F64(step)))
+    pen.line_to(point.x, point.y)
+  }
+}
+
 pub fn paint_flowers(pen: Pen, figure: Figure, tick: Int) {
-  plant = figure.plant
-  for index in 3..plant.leaves.size - 1 by 2 {
-    opened = plant.leaves.get(index + young_leaves)?.born else figure.pose.arrival else continue
-    center = plant.leaves[index].joint + Vector.leaning(F64(index) * 67.0) * 14.0
-    size = (1.25 + 0.25 * F64(index).sin()) * bloom(tick - opened)
-    flowers.paint(pen, plant.species, center, size)
+  species = figure.plant.species
+  for sprig in sprigs(figure, tick) {
+    if sprig.is_flower { flowers.paint(pen, species, sprig.end, sprig.size) }
   }
 
   if figure.pose.arrival is some(arrival) {
-    flowers.paint(pen, plant.species, figure.pose.stem_end, 2.0 + 0.8 * bloom(tick - arrival))
+    flowers.paint(pen, species, figure.pose.stem_end, 1.0 + 1.8 * bloom(tick - arrival))
   }
 }
 
@@ -100,12 +136,8 @@ pub fn paint_tip(pen: Pen, figure: Figure) {
   pose = figure.pose
   if pose.arrival is not none { return }
   look = look_of(figure.plant.species)
-  span = pose.tip - pose.stem_end
-  bow = if pose.activity == :circling { -0.3 } else { 0.0 }
-  bend = pose.stem_end + span * 0.7 + span.turned_left() * bow
   pen.begin_path()
-  pen.move_to(pose.stem_end.x, pose.stem_end.y)
-  pen.quadratic_curve_to(bend.x, bend.y, pose.tip.x, pose.tip.y)
+  trace_bow(pen, pose.stem_end, pose.tip, if pose.activity == :circling { -0.3 } else { 0.0 })
   ink(pen, 4.0, look.shaded.css())
   ink(pen, 2.0, look.sunlit.css())
   disc(pen, pose.tip, 7.5, "#ffffff")

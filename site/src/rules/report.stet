@@ -50,7 +50,7 @@ pub fn advice(race: Race) -> Text {
   shoot = race.vine(player).shoot
   if race.has_arrived(player) { return "You're in the sun patch!" }
   if shoot.activity == :circling and shoot.forecast(shoot.sweep, race.trellis) is none {
-    return "Your sweep touches nothing. Widen it or lean it."
+    return "Your sweep touches nothing. Lean it, widen it or narrow it."
   }
 
   if condition(race, player) is :shaded(rival) {
@@ -61,7 +61,7 @@ pub fn advice(race: Race) -> Text {
     return "{rival.label} is starving in your shade!"
   }
 
-  if shoot.catches == 0 { return "Put your circle over a cane or a string." }
+  if shoot.catches == 0 { return "Put your circle's edge on a cane or a string." }
   "Slant across the rays to catch more of them."
 }
 
