@@ -65,7 +65,7 @@ dialog.paused { color: var(--cream); background: var(--hedge) }
   pointer-events: none;
 }
 
-.panel header h1 { margin: 0; font-size: 1.6rem }
+.panel header h1 { flex: 1; margin: 0; font-size: 1.6rem }
 .panel p { margin: 0; font-variant-numeric: tabular-nums }
 
 progress { appearance: none; display: block; width: 100%; height: 7px; background: #ffffff1c }

@@ -8,6 +8,7 @@ import ./rules/rival { Skill }
 import ./rules/shoot { Controls }
 import ./rules/species { Species, player }
 import ./saved
+import ./sound
 import ./steering
 
 // On the first screen the vines race by themselves, and rush through this much of the day.
@@ -40,7 +41,11 @@ pub fn change_wall(step: Int) {
   begin(:welcome)
 }
 
-pub fn start() { begin(:racing) }
+pub fn start() {
+  begin(:racing)
+  sound.play_start()
+}
+
 pub fn leave() { begin(:welcome) }
 
 fn begin(next: Phase) {
@@ -81,14 +86,20 @@ fn speed() -> F64 {
 
 fn advance() {
   controls = Species.all.map(species => controls_of(species))
+  catches = @race.vine(player).shoot.catches
   @race.advance(controls)
   if @phase == :welcome { return }
   @film.watch(@race)
+  if @race.vine(player).shoot.catches > catches {
+    sound.play_catch(report.percent_climbed(@race, player))
+  }
+
   if @race.arrivals.get(player) == @race.tick { arrive() }
 }
 
 fn arrive() {
   is_won = report.place(@race, player) == 1
+  sound.play_arrival(is_won)
   saved.remember_finish(Record {
     wall: @contest.wall,
     skill: @contest.skill,

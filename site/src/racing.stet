@@ -4,6 +4,7 @@ import widgets/dialog { Dialog }
 import ./game
 import ./rules/report
 import ./rules/species { Species, player }
+import ./sound { SoundSwitch }
 import ./stage
 import ./steering
 import ./welcome { HowToPlay }
@@ -15,6 +16,7 @@ pub view Racing() {
   <header class="setting">
     <h1>"Wall {game.contest.wall}"</h1>
     <p role="timer">"Sunset in {report.seconds_of_daylight(game.race)} s"</p>
+    <SoundSwitch/>
   </header>
   <ol class="standings" aria-label="Standings">
     for species in game.race.standings() { <Standing species={species}/> }
