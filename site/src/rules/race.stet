@@ -7,7 +7,7 @@ import ./shoot { Controls }
 import ./species { Species }
 import ./support { Support }
 import ./trellis
-import ./vine { Vine }
+import ./vine { Vine, sprint_pace }
 
 pub type Race {
   pub readonly trellis: List<Support>,
@@ -62,6 +62,11 @@ pub fn Race.advance(edit self, controls: [Controls]) {
       } else {
         harvest(old @daylight.stops, before.species())
       }
+  }
+
+  // Whoever steers it, no vine grows faster than a sprint.
+  claim every index, before in old @vines {
+    @vines[index].shoot.units_grown - before.shoot.units_grown <= sprint_pace
   }
 
   for index in 0..@vines.size {

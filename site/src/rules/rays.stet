@@ -102,12 +102,14 @@ pub fn cast(blades: [Blade]) -> List<Blade?> {
 
 // The light that one vine gathers from all the rays.
 pub fn harvest(stops: [Blade?], owner: Species) -> Int {
-  claim result >= 0
+  claim result >= 0 and result == stops.sum(stop => gift(stop, owner))
 
   stops.sum(stop => gift(stop, owner))
 }
 
 fn gift(stop: Blade?, owner: Species) -> Int {
+  claim if stop is some(fed) and fed.owner == owner { result == fed.worth } else { result == 0 }
+
   if stop is some(blade) and blade.owner == owner { blade.worth } else { 0 }
 }
 

@@ -40,5 +40,17 @@ test "a vine sprints on what it saved while it circled" {
   expect seen == ["climbing", "circling", "sprinting", "climbing"]
 }
 
+test "a vine that has arrived is all the way up, and has stopped earning" {
+  var race = Race(1)
+  while not race.has_arrived(player) and not race.is_over() {
+    expect percent_climbed(race, player) < 100
+    race.advance([Controls { sweep: Sweep { reach: 170 } }, stay, stay, stay])
+  }
+
+  expect (percent_climbed(race, player), income(race, player), place(race, player)) == (100, 0, 1)
+  expect advice(race) == "You're in the sun patch!"
+  expect finish(race, :bean) == "0% up" and place(race, :susan) == 4
+}
+
 expect time(2535) == "42.3 s"
 expect Condition.shaded(:bean).label() == "shaded"

@@ -4,11 +4,13 @@ import ./shoot { Activity, Controls, Shoot, has_same_shape }
 import ./species { Species }
 import ./support { Support }
 
+pub const sprint_pace = 6
+
 // The most units that a vine can spend in a tick. Circling is slow, so a vine in the sun saves up
 // while it circles, and then sprints until its savings are gone.
 table top_pace(activity: Activity) -> Size {
   :circling             => 1
-  :crossing or :twining => 6
+  :crossing or :twining => sprint_pace
 }
 
 pub type Vine { pub readonly shoot: Shoot, pub readonly ledger: Ledger }
