@@ -54,8 +54,6 @@ pub fn Blade.rays(self) -> List<Int> {
 
     first = (@depth - stagger(lane)).ceil_div(ray_spacing)
     for step in max(first, 0)..min(first + ray_length / ray_spacing, rays_per_lane) {
-      invariant lists_rays_below(lane * rays_per_lane + step, found, self)
-
       found.push(lane * rays_per_lane + step)
     }
   }
@@ -80,10 +78,9 @@ pub fn cast(blades: [Blade]) -> List<Blade?> {
 
   var stops: List<Blade?> = List.filled(ray_count, none)
   for done, blade in blades {
-    invariant every ray in 0..ray_count { is_first_met(ray, stops[ray], blades[..done]) }
-
     met = blade.rays()
     for at, ray in met {
+      // A ray that has been visited takes this blade into account, and the rest don't yet.
       invariant every other in 0..ray_count {
         is_first_met(
           other,
