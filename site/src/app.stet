@@ -17,7 +17,7 @@ const commands: List<Command<Shortcut>> = [
 
 task pause_when_left {
   loop {
-    await Window.wait_for(["blur"])
+    await Window.wait_for(["blur", "visibilitychange"])
     game.pause()
   }
 }

@@ -59,6 +59,14 @@ test "nothing grows while the race is paused" {
   expect tab.texts(role(:timer)) == ["Sunset in 78 s"]
 }
 
+test "going to another tab pauses the race" {
+  tab = start_race()
+  expect not tab.is_visible("Resume")
+  tab.hide()
+  tab.show()
+  expect tab.is_visible("Resume")
+}
+
 test "a paused race can be started again, or left" {
   tab = start_race()
   wait(2s)

@@ -86,18 +86,37 @@ test "a right click, or a touch that's interrupted, doesn't let go" {
   expect condition(tab) == "climbing"
 }
 
-// Aims at the first string until well after it's caught, and then aims at nothing.
-test "lifting the finger that aimed a catch doesn't drop that catch" {
+// A vine that keeps hold of the first string twines to its end, which is 21.3% of the way up, give
+// or take the 0.4% of a coil. One that lets go at the catch stays below 19%.
+fn keeps_hold_of_first_string(tab: BrowserTab) -> Bool {
+  point_to(tab, -200, 1250)
+  wait(10s)
+  tab.attribute(css(".standings .glory progress"), "value") is some("20" | "21")
+}
+
+test "lifting the finger that aimed a catch doesn't drop that catch, though another tap does" {
+  taps_again = each(false, true)
   tab = start_race()
   point_to(tab, 100, 970)
   tab.pointer_down()
   wait(6s)
-  point_to(tab, 140, 1060)
   tab.pointer_up()
-  for _ in 0..16 {
-    wait(250ms)
-    expect condition(tab) != "circling"
+  if taps_again {
+    tab.pointer_down()
+    tab.pointer_up()
   }
+
+  expect keeps_hold_of_first_string(tab) != taps_again
+}
+
+test "a Space that's still held down doesn't drop the next catch" {
+  tab = start_race()
+  point_to(tab, 100, 970)
+  wait(4s)
+  tab.key_down("space")
+  wait(2s)
+  tab.key_repeat("space")
+  expect keeps_hold_of_first_string(tab)
 }
 
 test "Space lets go, and doesn't press the button that has the focus" {
