@@ -62,5 +62,8 @@ pub view HowToPlay() {
       "Sunlit leaves are your speed, the newest most of all. Each ray feeds only the first leaf it meets, "
       "so cross just above a rival to starve it."
     </dd>
+    <dd class="wide-only">
+      <KeyCaps keys="z"/> " shows the whole wall, and " <KeyCaps keys="p"/> " pauses."
+    </dd>
   </dl>
 }
