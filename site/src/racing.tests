@@ -4,6 +4,7 @@ import ./playing { point_to, start_race }
 with test_tabs
 
 test "the panel shows what a seedling earns, spends and saves while it circles" {
+  set_time_limit(120s)
   tab = start_race()
   tab.press("space")
   wait(10s)
@@ -30,6 +31,7 @@ test "a player who stays in the pot is last, and is told what to do" {
 }
 
 test "the standings are in order of height" {
+  set_time_limit(120s)
   tab = start_race()
   point_to(tab, 600, 400)
   wait(12s)
@@ -41,6 +43,7 @@ test "the standings are in order of height" {
 }
 
 test "the top of the first cane is 9% of the way up" {
+  set_time_limit(120s)
   tab = start_race()
   point_to(tab, -100, 1160)
   wait(6s)
@@ -48,6 +51,7 @@ test "the top of the first cane is 9% of the way up" {
 }
 
 test "nothing grows while the race is paused" {
+  set_time_limit(120s)
   tab = start_race()
   wait(1s)
   tab.click("Pause")

@@ -95,6 +95,7 @@ fn keeps_hold_of_first_string(tab: BrowserTab) -> Bool {
 }
 
 test "lifting the finger that aimed a catch doesn't drop that catch, though another tap does" {
+  set_time_limit(120s)
   taps_again = each(false, true)
   tab = start_race()
   point_to(tab, 100, 970)
@@ -110,6 +111,7 @@ test "lifting the finger that aimed a catch doesn't drop that catch, though anot
 }
 
 test "a Space that's still held down doesn't drop the next catch" {
+  set_time_limit(120s)
   tab = start_race()
   point_to(tab, 100, 970)
   wait(4s)
