@@ -5,12 +5,27 @@ import ./report
 import ./rival { Skill }
 import ./shoot { Controls, Shoot }
 import ./species { Species }
-import ./sweep { Sweep }
+import ./sweep { Lean, Sweep }
 
 const holding_up = Controls { sweep: Sweep { reach: 170 } }
 
-// What an onlooker notes about one vine. The strings that are level with the patch don't count.
-data Diary { support: Int, catches: Map<Int, Int> = Map() }
+// This many units pay for three wide gaps: out, back and on again. A whole climb takes about 7,000.
+const longest_detour = 3000
+
+// A gentle rival idles for up to 330 units before it thinks, and the widest lap takes about 160.
+const longest_circling = 500
+
+// What an onlooker notes about one vine, while it's below the strings that are level with the
+// patch. The last four fields are in units of growth, so that a starved vine isn't blamed.
+data Diary {
+  support: Int,
+  catches: Map<Int, Int> = Map(),
+  highest_y: F64 = courtyard.height,
+  last_rose: Int = 0,
+  last_held_on: Int = 0,
+  most_without_rising: Int = 0,
+  most_spent_circling: Int = 0,
+}
 
 fn Diary.new(shoot: Shoot) -> Diary { Diary { support: shoot.hold.support } }
 
@@ -20,10 +35,24 @@ fn Diary.note(edit self, shoot: Shoot) {
     @catches.get_or_insert(shoot.hold.support, 0) += 1
   }
 
+  if is_at_top or shoot.stem_end.y < @highest_y { @last_rose = shoot.units_grown }
+  if is_at_top or shoot.activity != :circling { @last_held_on = shoot.units_grown }
   @support = shoot.hold.support
+  @highest_y = min(@highest_y, shoot.stem_end.y)
+  @most_without_rising = max(@most_without_rising, shoot.units_grown - @last_rose)
+  @most_spent_circling = max(@most_spent_circling, shoot.units_grown - @last_held_on)
 }
 
 fn Diary.most_catches_of_one_support(self) -> Int { @catches.values().max() else 0 }
+
+// No support below the top is a dead end (sweep.tests), so a rival always has a way up.
+fn expect_headway(diaries: [Diary]) {
+  for diary in diaries {
+    expect diary.most_catches_of_one_support() <= 2
+    expect diary.most_without_rising <= longest_detour
+    expect diary.most_spent_circling <= longest_circling
+  }
+}
 
 // Runs a race to its end, with `steer` as the player. The diaries are in the order of the species.
 fn watch(wall: Int, skill: Skill, steer: fn(Race) -> Controls) -> (Race, List<Diary>) {
@@ -54,4 +83,29 @@ test "a rival climbs on from a place where every way up is shaded" {
   (race, diaries) = watch(wall, skill, _ => holding_up)
   expect diaries[Int(species)].most_catches_of_one_support() <= 2
   expect report.percent_climbed(race, species) > percent_to_beat
+}
+
+test "rivals make headway on every wall, at every grade" {
+  set_time_limit(15m)
+  (_, diaries) =
+    watch(each(1..=99), each(Skill.gentle, Skill.keen, Skill.ruthless), _ => holding_up)
+  expect_headway(diaries[1..])
+}
+
+test "all four vines make headway on the first screen, where they race by themselves" {
+  set_time_limit(5m)
+  (_, diaries) = watch(each(1..=99), :keen, race => rival.controls(race, :glory, :keen))
+  expect_headway(diaries)
+}
+
+type Wall = Int where 1 <= it <= 99
+
+test "rivals make headway however the player weaves" (wall: Wall, skill: Skill, leans: [Lean; 16]) {
+  set_time_limit(5m)
+  (_, diaries) = watch(wall, skill, race => {
+    // Half of any lean still points upward, so that the player gets high enough to cast shade.
+    Controls { sweep: Sweep.nearest(170, leans[race.tick * 16 / courtyard.sunset] / 2) }
+  })
+
+  expect_headway(diaries[1..])
 }

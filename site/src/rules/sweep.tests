@@ -62,13 +62,15 @@ test "waving the sweep about makes a tip no faster and no longer" (sweeps: List<
 }
 
 test "no support below the top string is a dead end" {
-  supports = trellis.build(each(1..=40))
+  supports = trellis.build(each(1..=99))
   for index, support in supports {
     if support.top.y == courtyard.patch_level { continue }
-    expect supports.any(other => {
-      sweep = Sweep.reaching(other.nearest_point(support.top) - support.top)
-      found = sweep.forecast(Hold { support: index, at: support.top }, support.top, supports)
-      found is some(next) and next.end.y < support.top.y
-    })
+    for end in [support.end_for(-1), support.end_for(1)] {
+      expect supports.any(other => {
+        sweep = Sweep.reaching(other.nearest_point(end) - end)
+        found = sweep.forecast(Hold { support: index, at: end }, end, supports)
+        found is some(next) and next.end.y < end.y
+      })
+    }
   }
 }
