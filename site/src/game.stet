@@ -86,11 +86,11 @@ fn speed() -> F64 {
 
 fn advance() {
   controls = Species.all.map(species => controls_of(species))
-  catches = @race.vine(player).shoot.catches
+  catches = @race.vine(player).shoot.catches.size
   @race.advance(controls)
   if @phase == :welcome { return }
   @film.watch(@race)
-  if @race.vine(player).shoot.catches > catches {
+  if @race.vine(player).shoot.catches.size > catches {
     sound.play_catch(report.percent_climbed(@race, player))
   }
 

@@ -36,12 +36,12 @@ pub fn point(event: PointerEvent) {
 
 pub fn press(event: PointerEvent, shoot: Shoot) {
   point(event)
-  if event.button == 0 { @catches_at_press = shoot.catches }
+  if event.button == 0 { @catches_at_press = shoot.catches.size }
 }
 
 // A finger that was down to aim for a catch shouldn't throw that catch away as it lifts.
 pub fn lift(shoot: Shoot) {
-  if @catches_at_press == shoot.catches { let_go() }
+  if @catches_at_press == shoot.catches.size { let_go() }
   cancel_press()
 }
 

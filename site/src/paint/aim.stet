@@ -20,7 +20,7 @@ pub fn paint(pen: Pen, shoot: Shoot, sweep: Sweep, trellis: [Support]) {
   ink(pen, 2.4, "#ffffff")
   pen.set_line_dash(List<F64>())
   if shoot.forecast(sweep, trellis) is some(forecast) { paint_route(pen, forecast) }
-  if shoot.catches == 0 { paint_name_tag(pen, shoot.hold.at) }
+  if shoot.catches.is_empty() { paint_name_tag(pen, shoot.hold.at) }
 }
 
 fn paint_name_tag(pen: Pen, anchor: Vector) {

@@ -61,7 +61,7 @@ pub fn advice(race: Race) -> Text {
     return "{rival.label} is starving in your shade!"
   }
 
-  if shoot.catches == 0 { return "Put your circle's edge on a cane or a string." }
+  if shoot.catches.is_empty() { return "Put your circle's edge on a cane or a string." }
   "Slant across the rays to catch more of them."
 }
 

@@ -40,8 +40,35 @@ const sweeps_to_try = [60, 95, 130, 170].flat_map(reach => {
   List.filled_by(9, step => Sweep.nearest(reach, 25 * step - 100))
 })
 
+// Whether a vine that circled with this sweep would catch anything, and whether that would be its
+// third catch of a support below the top strings.
+spec fn would_catch(race: Race, species: Species, sweep: Sweep) -> Bool {
+  race.vine(species).shoot.forecast(sweep, race.trellis) is not none
+}
+
+spec fn would_catch_third_time(race: Race, species: Species, sweep: Sweep) -> Bool {
+  shoot = race.vine(species).shoot
+  shoot.forecast(sweep, race.trellis) is some(next)
+    and next.end.y != courtyard.patch_level
+    and shoot.catches.count(support => support == next.hold.support) >= 2
+}
+
 // A rival that doesn't plan ahead circles idly at the end of each support, until its next thought.
 pub fn controls(race: Race, species: Species, skill: Skill) -> Controls {
+  spec can_move_on = race.vine(species).shoot.activity == :circling
+    and not race.has_arrived(species)
+    and any sweep: Sweep {
+      would_catch(race, species, sweep) and not would_catch_third_time(race, species, sweep)
+    }
+
+  // A rival that could catch something else is never on course for a third catch.
+  claim if can_move_on { not would_catch_third_time(race, species, result.sweep) }
+
+  // Nor does it choose to circle in one place, however shaded the ways on are.
+  claim if can_move_on and race.tick % skill.ticks_per_thought == Int(species) {
+    would_catch(race, species, result.sweep)
+  }
+
   shoot = race.vine(species).shoot
   keeps_aim = skill.plans_ahead or shoot.activity == :circling
   habit = Controls { sweep: if keeps_aim { shoot.sweep } else { Sweep { reach: shortest_reach } } }

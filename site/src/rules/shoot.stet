@@ -24,7 +24,8 @@ pub type Shoot {
   // The thin, bare end of the vine runs from `stem_end` to `tip`.
   pub readonly stem_end: Vector,
   pub readonly tip: Vector,
-  pub readonly catches: Int = 0,
+  // The supports that it has caught, in order, by their positions in the trellis.
+  pub readonly catches: List<Int> = [],
   pub readonly units_grown: Int = 0,
   coil_angle: F64 = 0.0,
 }
@@ -59,6 +60,13 @@ pub fn Shoot.steer(edit self, controls: Controls) {
 pub fn Shoot.grow_one_unit(edit self, trellis: [Support], tick: Int) {
   claim @units_grown == old @units_grown + 1 and @plant.species == old @plant.species
 
+  // Every move to another support is remembered.
+  claim if @hold.support == old @hold.support {
+    @catches == old @catches
+  } else {
+    @catches == old @catches + [@hold.support]
+  }
+
   @units_grown += 1
   match @activity {
     :circling => @circle(trellis)
@@ -78,7 +86,7 @@ fn Shoot.circle(edit self, trellis: [Support]) {
   @hold = caught
   @tip = caught.at
   @goal = trellis[caught.support].end_for(@sweep.lean)
-  @catches += 1
+  @catches.push(caught.support)
   @activity = :crossing
 }
 

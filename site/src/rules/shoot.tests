@@ -37,7 +37,7 @@ test "a shoot climbs its cane, catches what was forecast, crosses to it and twin
   gap = shoot.stem_end.distance_to(shoot.tip)
   expect F64(finish_activity(edit shoot)).is_near(gap / 0.16, 1.0)
   expect F64(finish_activity(edit shoot)).is_near((forecast.hold.at.x - 40.0) / 0.5, 1.0)
-  expect shoot.tip == small_trellis[1].foot and shoot.catches == 1
+  expect shoot.tip == small_trellis[1].foot and shoot.catches == [1]
 }
 
 test "a sweep that's too narrow circles for ever, and opens no leaves" {
