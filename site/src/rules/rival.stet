@@ -2,6 +2,7 @@
 // same controls that the player has.
 import json { Json }
 import ./courtyard
+import ./headway
 import ./race { Race }
 import ./shoot { Controls, crossing_stride }
 import ./species { Species }
@@ -54,6 +55,7 @@ spec fn would_catch_third_time(race: Race, species: Species, sweep: Sweep) -> Bo
 }
 
 // A rival that doesn't plan ahead circles idly at the end of each support, until its next thought.
+// That comes early if it's on course for a third catch, since even an idle sweep can catch things.
 pub fn controls(race: Race, species: Species, skill: Skill) -> Controls {
   spec can_move_on = race.vine(species).shoot.activity == :circling
     and not race.has_arrived(species)
@@ -73,6 +75,8 @@ pub fn controls(race: Race, species: Species, skill: Skill) -> Controls {
   keeps_aim = skill.plans_ahead or shoot.activity == :circling
   habit = Controls { sweep: if keeps_aim { shoot.sweep } else { Sweep { reach: shortest_reach } } }
   is_thinking = race.tick % skill.ticks_per_thought == Int(species)
+    or (shoot.activity == :circling
+      and headway.of_sweep(habit.sweep, shoot, race.trellis) == some(:third_catch))
   if not is_thinking or race.has_arrived(species) { return habit }
 
   (sun_love, spite) = temperament(species)
@@ -87,7 +91,9 @@ data Choice { sweep: Sweep, score: F64 }
 fn Mind.decide(self) -> Controls? {
   shoot = @race.vine(@species).shoot
   from_here = @best_choice(shoot.hold, shoot.tip)
-  if shoot.activity == :circling { return Controls { sweep: (try from_here).sweep } }
+  if shoot.activity == :circling {
+    return Controls { sweep: from_here?.sweep else try headway.best_sweep(shoot, @race.trellis) }
+  }
 
   staying = @twining_score(shoot.hold, shoot.goal)
   if from_here is some(choice) and choice.score > staying + letting_go_margin {
@@ -97,10 +103,14 @@ fn Mind.decide(self) -> Controls? {
   Controls { sweep: (try @best_choice(Hold { ..shoot.hold, at: shoot.goal }, shoot.goal)).sweep }
 }
 
+// When every way up is shaded, the best score goes to the shortest hop, even one that leads
+// straight back. So only climbs and detours are scored, and a rival soon runs out of detours.
 fn Mind.best_choice(self, anchor: Hold, tip: Vector) -> Choice? {
+  catches = @race.vine(@species).shoot.catches
   var best: Choice? = none
   for sweep in sweeps_to_try {
     forecast = sweep.forecast(anchor, tip, @race.trellis) else continue
+    if headway.of_catch(forecast, anchor, catches) is :retreat | :third_catch { continue }
     score = @stretch_score(anchor.at, forecast.hold.at, crossing_stride)
       + @twining_score(forecast.hold, forecast.end)
       - F64(forecast.units) * usual_stride
