@@ -47,6 +47,18 @@ test "the results are those of the race that was played, against the rivals that
     == ["Your leaves earned {earned} units of growth, and you spent {spent}."]
 }
 
+test "rivals that are shaded for most of the day are still climbing at sunset" {
+  set_time_limit(180s)
+  tab = open_game()
+  for _ in 1..14 { tab.click("Next wall") }
+  tab.click("Ruthless")
+  tab.click("Start climbing")
+  climb_straight_up(tab)
+
+  rows = tab.texts(css("tbody tr"))
+  expect rows[2].starts_with("3. Bindweed 78% up") and rows[3].starts_with("4. Runner bean 76% up")
+}
+
 test "a vine that never leaves its pot sees the sun set, and can race again" {
   set_time_limit(180s)
   tab = start_race()

@@ -161,3 +161,27 @@ test "rivals make headway however the player weaves" (wall: Wall, skill: Skill, 
 
   expect_headway(diaries[1..])
 }
+
+test "a rival may still go downward on its way to the patch" {
+  (race, _) = watch(21, :ruthless, _ => holding_up)
+  tops = race.vine(:bean).shoot.catches.map(support => race.trellis[support].top.y)
+  drop = tops.find(398.0) else panic("the bean climbs a cane that ends at 398")
+  expect tops[drop + 1] == 418.0 and race.has_arrived(:bean)
+}
+
+// A rival that never arrives counts as taking all day.
+fn ticks_taken_on_ten_walls(skill: Skill) -> Int {
+  var total = 0
+  for wall in 1..=10 {
+    (race, _) = watch(wall, skill, _ => holding_up)
+    total += Species.all[1..].sum(species => race.arrivals.get(species) else courtyard.sunset)
+  }
+
+  total
+}
+
+test "each grade of rival arrives sooner than the one before" {
+  set_time_limit(120s)
+  totals = Skill.all.map(ticks_taken_on_ten_walls)
+  expect totals[0] > totals[1] > totals[2]
+}
