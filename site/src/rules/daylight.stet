@@ -30,8 +30,25 @@ pub fn Sun.point(self, across: F64, depth: F64) -> Vector {
 
 fn whole(measure: F64) -> Int { measure.round().to_int_clamped() }
 
+// What one leaf is to the rays. The twelve newest leaves are worth twelve times the others.
+pub spec fn blade_of(sun: Sun, plant: Plant, index: Int) -> Blade {
+  require 0 <= index < plant.leaves.size
+
+  leaf = plant.leaves[index]
+  Blade {
+    owner: plant.species,
+    across: sun.across(leaf.center),
+    half_width: whole(leaf.radius(sun.tick)),
+    depth: sun.depth(leaf.center),
+    worth: if plant.leaves.size - index <= 12 { 12 } else { 1 },
+  }
+}
+
 // A blade for each of the plant's leaves, in the same order.
 pub fn Sun.blades(self, plant: Plant) -> List<Blade> {
+  claim result.size == plant.leaves.size
+  claim every index, blade in result { blade == blade_of(self, plant, index) }
+
   List.filled_by(plant.leaves.size, index => {
     leaf = plant.leaves[index]
     Blade {

@@ -1,8 +1,8 @@
 // Four vines on one wall, which race until they've all reached the sun patch or the sun has set.
 import ./courtyard
-import ./daylight { Daylight, Sun }
+import ./daylight { Daylight, Sun, blade_of }
 import ./plant { ticks_to_bloom }
-import ./rays { Blade, harvest, is_first_met, ray_count }
+import ./rays { Blade, harvest, meets, ray_count }
 import ./shoot { Controls }
 import ./species { Species }
 import ./support { Support }
@@ -18,11 +18,32 @@ pub type Race {
   // The tick when each vine reached the sun patch, for those that have.
   pub readonly arrivals: Map<Species, Int> = Map(),
 }
+  // Each species has one vine, so a ray that feeds a species feeds just one vine.
+  claim @vines.size == Species.all.size
+  claim every index, vine in @vines { Int(vine.species()) == index }
   // The light is never out of date. Each ray stops at the first of the leaves that there are now.
-  claim @daylight.stops.size == ray_count
+  claim identical(@daylight.sun, Sun(@tick)) and @daylight.stops.size == ray_count
   claim every ray in 0..ray_count {
-    is_first_met(ray, @daylight.stops[ray], all_blades(@vines, @tick))
+    is_first_leaf(ray, @daylight.stops[ray], @vines, @daylight.sun)
   }
+
+// A ray stops at a leaf that it meets, in the name of that leaf's vine, and no leaf of any vine
+// meets it sooner. It only misses if it meets none.
+spec fn is_first_leaf(ray: Int, stop: Blade?, vines: [Vine], sun: Sun) -> Bool {
+  is_real = if stop is some(fed) { meets(ray, fed) and is_some_leaf(fed, vines, sun) }
+  is_real and every vine in vines {
+    every index in 0..vine.shoot.plant.leaves.size {
+      blade = blade_of(sun, vine.shoot.plant, index)
+      if meets(ray, blade) { stop is some(fed) and fed.depth <= blade.depth }
+    }
+  }
+}
+
+spec fn is_some_leaf(blade: Blade, vines: [Vine], sun: Sun) -> Bool {
+  any vine in vines {
+    any index in 0..vine.shoot.plant.leaves.size { blade == blade_of(sun, vine.shoot.plant, index) }
+  }
+}
 
 pub fn Race.new(wall_number: Int) -> Race {
   claim every vine in result.vines { vine.ledger.light == 0 }
@@ -32,11 +53,26 @@ pub fn Race.new(wall_number: Int) -> Race {
   Race { trellis: supports, vines, daylight: shine(vines, 0) }
 }
 
-fn all_blades(vines: [Vine], tick: Int) -> List<Blade> {
-  vines.flat_map(vine => Sun(tick).blades(vine.shoot.plant))
+// Every leaf becomes one blade, and there are no others.
+fn all_blades(vines: [Vine], sun: Sun) -> List<Blade> {
+  claim result.size == vines.sum(vine => vine.shoot.plant.leaves.size)
+  claim every blade in result { is_some_leaf(blade, vines, sun) }
+  claim every vine in vines {
+    every index in 0..vine.shoot.plant.leaves.size {
+      result.has(blade_of(sun, vine.shoot.plant, index))
+    }
+  }
+
+  vines.flat_map(vine => sun.blades(vine.shoot.plant))
 }
 
-fn shine(vines: [Vine], tick: Int) -> Daylight { Daylight(Sun(tick), all_blades(vines, tick)) }
+fn shine(vines: [Vine], tick: Int) -> Daylight {
+  claim identical(result.sun, Sun(tick)) and result.stops.size == ray_count
+  claim every ray in 0..ray_count { is_first_leaf(ray, result.stops[ray], vines, result.sun) }
+
+  sun = Sun(tick)
+  Daylight(sun, all_blades(vines, sun))
+}
 
 pub fn Race.vine(self, species: Species) -> read Vine { @vines[Int(species)] }
 
@@ -52,7 +88,7 @@ pub fn Race.is_over(self) -> Bool {
 // leaves still cast shade.
 pub fn Race.advance(edit self, controls: [Controls]) {
   require controls.size == @vines.size
-  claim @vines.size == old @vines.size
+  claim @tick == old @tick + 1 and identical(@trellis, old @trellis)
 
   // A vine that's racing gains just the light of the rays that stopped at its own leaves.
   claim every index, before in old @vines {
@@ -63,6 +99,13 @@ pub fn Race.advance(edit self, controls: [Controls]) {
         harvest(old @daylight.stops, before.species())
       }
   }
+
+  // A vine that has arrived stays just as it was, and keeps its time.
+  claim every index, before in old @vines {
+    if old @has_arrived(before.species()) { identical(@vines[index], before) }
+  }
+
+  claim every species, tick in old @arrivals { @arrivals.get(species) == tick }
 
   // Whoever steers it, no vine grows faster than a sprint.
   claim every index, before in old @vines {

@@ -1,5 +1,6 @@
 import ./ledger { light_per_unit }
 import ./sweep { Sweep }
+import ./vector { Vector }
 
 const reach_up = Controls { sweep: Sweep { reach: 150 } }
 const curl_up = Controls { sweep: Sweep { reach: 50, lean: 120 }, lets_go: true }
@@ -45,5 +46,62 @@ test "no steering makes more stem than the light has paid for" (moves: [Controls
     var length = 0.0
     for index in 1..stem.size { length += stem[index].at.distance_to(stem[index - 1].at) }
     expect length <= 0.7 * F64(vine.ledger.earned())
+  }
+}
+
+// A leaf as it stands on the wall, worked out without the sun's measures.
+data OpenLeaf { owner: Species, center: Vector, radius: F64, worth: Int }
+
+fn open_leaves(race: Race) -> List<OpenLeaf> {
+  var found = List<OpenLeaf>()
+  for owner in Species.all {
+    for newer, leaf in race.vine(owner).shoot.plant.leaves.reversed() {
+      radius = (0.45 * F64(race.tick - leaf.born)).clamp(1.8, 18.0)
+      found.push(OpenLeaf {
+        owner,
+        center: leaf.center,
+        radius,
+        worth: if newer < 12 { 12 } else { 1 },
+      })
+    }
+  }
+
+  found
+}
+
+// How far a ray goes before it meets the leaf. The sun rounds a leaf's place and size, so `doubt`
+// is 1 to count a leaf that the ray only just meets, and -1 to leave that out.
+fn OpenLeaf.met_after(self, start: Vector, direction: Vector, doubt: F64) -> F64? {
+  distance = (@center - start).dot(direction)
+  is_in_line = (start + direction * distance).distance_to(@center) <= @radius + 1.001 * doubt
+  if is_in_line and (distance - 210.5).abs() <= 210.0 + 0.001 * doubt { distance } else { none }
+}
+
+test "in a tangle of four vines, each ray feeds the owner of the first leaf on its line" {
+  set_time_limit(120s)
+  (wall, tick) = each((1, 0), (2, 700), (3, 1900), (4, 3300))
+  var race = Race(wall)
+  while race.tick < tick {
+    race.advance([40, 15, -15, -40].map(lean => Controls { sweep: Sweep.nearest(170, lean) }))
+  }
+
+  leaves = open_leaves(race)
+  direction = -courtyard.toward_sun(tick)
+  for ray, stop in race.daylight.stops {
+    entry = rays.landing_of(ray) - rays.ray_length
+    start = race.daylight.sun.point(F64(rays.across_of(ray)), F64(entry))
+    surely_met = leaves.filter_map(leaf => leaf.met_after(start, direction, -1.0))
+    if stop is some(fed) {
+      traveled = F64(fed.depth - entry)
+      expect surely_met.all(distance => distance >= traveled - 0.501)
+      expect leaves.any(leaf => {
+        leaf.owner == fed.owner
+          and leaf.worth == fed.worth
+          and leaf.met_after(start, direction, 1.0) is some(distance)
+          and distance.is_near(traveled, 0.501)
+      })
+    } else {
+      expect surely_met.is_empty()
+    }
   }
 }

@@ -30,7 +30,7 @@ pub fn landing_of(ray: Int) -> Int {
 // Neighboring lanes are out of step, so that a shadow fades smoothly.
 fn stagger(lane: Int) -> Int { lane * 34 % ray_spacing }
 
-spec fn meets(ray: Int, blade: Blade) -> Bool {
+pub spec fn meets(ray: Int, blade: Blade) -> Bool {
   blade.across - blade.half_width <= across_of(ray) <= blade.across + blade.half_width
     and landing_of(ray) - ray_length < blade.depth <= landing_of(ray)
 }
@@ -112,6 +112,22 @@ fn gift(stop: Blade?, owner: Species) -> Int {
 
 pub proof fn no_ray_feeds_two_vines(stop: Blade?, one: Species, other: Species) {
   claim if one != other { gift(stop, one) == 0 or gift(stop, other) == 0 }
+}
+
+// No light is made up or lost. Between them, the four vines gather each ray's gift just once.
+pub proof fn each_ray_is_gathered_once(stops: [Blade?]) {
+  claim Species.all.sum(owner => harvest(stops, owner))
+    == stops.sum(stop => Int(stop?.worth else 0))
+}
+
+// A leaf that's in the rays' square, and as wide as a lane, is never missed by all of them.
+pub proof fn no_leaf_slips_between_rays(blade: Blade) {
+  require 0 <= blade.across < extent - lane_width and 0 <= blade.depth <= extent
+  require 2 * blade.half_width >= lane_width
+  claim any ray in 0..ray_count { meets(ray, blade) }
+
+  spec lane = (blade.across + lane_width / 2) / lane_width
+  prove meets(lane * rays_per_lane + (blade.depth - stagger(lane)).ceil_div(ray_spacing), blade)
 }
 
 pub proof fn full_shade_earns_nothing(stops: [Blade?], owner: Species) {
