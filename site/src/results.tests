@@ -9,8 +9,8 @@ import ./rules/sweep { Sweep }
 with test_tabs
 
 // The same race as `climb_straight_up`, run on the rules alone.
-fn race_without_page(skill: Skill) -> (Race, Film) {
-  var race = Race(1)
+fn race_without_page(wall: Int, skill: Skill) -> (Race, Film) {
+  var race = Race(wall)
   var film = Film(race)
   while not race.is_over() {
     rivals = Species.all[1..].map(species => rival.controls(race, species, skill))
@@ -23,15 +23,16 @@ fn race_without_page(skill: Skill) -> (Race, Film) {
 
 test "the results are those of the race that was played, against the rivals that were chosen" {
   set_time_limit(180s)
-  (skill, verdict) =
-    each((Skill.gentle, "The sun patch is yours!"), (Skill.ruthless, "You came second"))
+  (wall, skill, verdict) =
+    each((1, Skill.gentle, "The sun patch is yours!"), (4, Skill.ruthless, "You came second"))
   tab = open_game()
+  for _ in 1..wall { tab.click("Next wall") }
   tab.click(skill.label)
   tab.click("Start climbing")
   climb_straight_up(tab)
   expect tab.texts(css("h1")) == [verdict]
 
-  (race, film) = race_without_page(skill)
+  (race, film) = race_without_page(wall, skill)
   rows = tab.texts(css("tbody tr"))
   expect rows.size == 4
   for index, species in race.arrivals.keys() {
@@ -47,7 +48,7 @@ test "the results are those of the race that was played, against the rivals that
     == ["Your leaves earned {earned} units of growth, and you spent {spent}."]
 }
 
-test "rivals that are shaded for most of the day are still climbing at sunset" {
+test "rivals that are shaded for much of the day go on climbing" {
   set_time_limit(180s)
   tab = open_game()
   for _ in 1..14 { tab.click("Next wall") }
@@ -56,7 +57,7 @@ test "rivals that are shaded for most of the day are still climbing at sunset" {
   climb_straight_up(tab)
 
   rows = tab.texts(css("tbody tr"))
-  expect rows[2].starts_with("3. Bindweed 78% up") and rows[3].starts_with("4. Runner bean 76% up")
+  expect rows[2..] == ["3. Bindweed 72.3 s 0 s 38 s", "4. Runner bean 84% up 4 s 57 s"]
 }
 
 test "a vine that never leaves its pot sees the sun set, and can race again" {
@@ -87,7 +88,7 @@ test "the time-lapse plays the race again, and can be stopped, wound and saved" 
   expect tab.texts(role(:timer)) == stopped_at
 
   // The winner's great flower is only there at the end, and the patch starts on the right.
-  (race, _) = race_without_page(:gentle)
+  (race, _) = race_without_page(1, :gentle)
   crown = race.vines[0].shoot.stem_end
   (x, y) = (crown.x.to_int_clamped() - 14, crown.y.to_int_clamped())
   tab.type("Moment in the race", "0")

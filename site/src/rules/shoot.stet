@@ -99,7 +99,13 @@ fn Shoot.cross(edit self, tick: Int) {
   }
 }
 
+// A vine that lets go keeps its last coil, since to straighten that would make stem for nothing.
 fn Shoot.twine(edit self, trellis: [Support], tick: Int) {
+  if @hold.at != @goal { @wind_on(trellis, tick) }
+  if @hold.at == @goal { @activity = :circling }
+}
+
+fn Shoot.wind_on(edit self, trellis: [Support], tick: Int) {
   stride = trellis[@hold.support].kind.stride
   @coil_angle += stride * coil_turn
   coil = (@goal - @hold.at).turned_left().with_length(coil_width) * @coil_angle.sin()
@@ -107,5 +113,4 @@ fn Shoot.twine(edit self, trellis: [Support], tick: Int) {
   @stem_end = @hold.at + coil
   @tip = @hold.at
   @plant.extend(Node { at: @stem_end, is_behind: @coil_angle.cos() < 0.0 }, tick)
-  if @hold.at == @goal { @activity = :circling }
 }

@@ -1,3 +1,5 @@
+import ./trellis
+
 // The morning glory's pot is at (140, 1160). Its cane is 52 tall, and a string runs 100 above that.
 const small_trellis = [
   Support {
@@ -55,6 +57,15 @@ test "letting go starts a sweep from partway up" {
   expect shoot.activity == :circling and shoot.hold.at.y.is_near(1134.0, 0.001)
 }
 
+test "letting go in the middle of a coil makes no stem" {
+  var shoot = Shoot(:glory, small_trellis)
+  for _ in 0..20 { shoot.grow_one_unit(small_trellis, 0) }
+  before = copy shoot
+  shoot.steer(Controls { lets_go: true })
+  expect finish_activity(edit shoot) == 1
+  expect shoot.stem_end == before.stem_end and shoot.plant == before.plant
+}
+
 test "letting go doesn't get a shoot across a gap for nothing" {
   var shoot = Shoot(:glory, small_trellis)
   shoot.steer(Controls { sweep: Sweep { reach: 130 } })
@@ -62,4 +73,30 @@ test "letting go doesn't get a shoot across a gap for nothing" {
   shoot.steer(Controls { lets_go: true })
   expect finish_activity(edit shoot) >= 500
   expect finish_activity(edit shoot) == 1 and shoot.activity == :circling
+}
+
+type Wall = Int where 1 <= it <= 99
+
+// The controls are set, and then left alone for up to 765 units.
+data Move { controls: Controls, units: u8 }
+
+// Grows a shoot by these moves, and shows `check` how it stood before and after each unit.
+fn wander(wall: Wall, species: Species, moves: [Move], check: fn(Shoot, Shoot, [Support])) {
+  supports = trellis.build(wall)
+  var shoot = Shoot(species, supports)
+  for move in moves {
+    shoot.steer(move.controls)
+    for _ in 0..=3 * Int(move.units) {
+      before = copy shoot
+      shoot.grow_one_unit(supports, 0)
+      check(before, shoot, supports)
+    }
+  }
+}
+
+// The best that a unit can do is 0.5 along a string and 0.48 across it, as the stem coils.
+test "no unit makes more than 0.7 of stem" (wall: Wall, species: Species, moves: [Move; 24]) {
+  wander(wall, species, moves, (before, after, _) => {
+    expect before.stem_end.distance_to(after.stem_end) <= 0.7
+  })
 }
