@@ -31,8 +31,20 @@ pub fn Plant.new(species: Species, root: Vector) -> Plant {
   Plant { species, stem: [Node { at: root }], leaves }
 }
 
+// Whether `later` is `earlier` with at most this many more nodes, and at most a leaf for each.
+pub spec fn has_grown_from(later: Plant, earlier: Plant, most_nodes: Int) -> Bool {
+  new_nodes = later.stem.size - earlier.stem.size
+  later.species == earlier.species
+    and 0 <= later.leaves.size - earlier.leaves.size <= new_nodes <= most_nodes
+    and identical(later.stem[..earlier.stem.size], earlier.stem)
+    and identical(later.leaves[..earlier.leaves.size], earlier.leaves)
+}
+
 // Lays stem as far as `node`, and opens leaves along it on alternate sides.
 pub fn Plant.extend(edit self, node: Node, tick: Int) {
+  claim has_grown_from(self, old self, 1)
+  claim if @stem.size > old @stem.size { identical(@stem[@stem.size - 1], node) }
+
   step = node.at - @stem[@stem.size - 1].at
   if step.length() < node_spacing { return }
   @stem.push(node)

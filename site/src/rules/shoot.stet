@@ -1,11 +1,11 @@
 // What one unit of growth does to a vine. It circles until it catches a support, sends its stem
 // across the gap, twines to the support's end, and then circles again.
 import ./courtyard
-import ./plant { Node, Plant }
+import ./plant { Node, Plant, has_grown_from }
 import ./species { Species }
 import ./support { Support }
 import ./sweep { Forecast, Hold, Sweep, touched, within_reach }
-import ./vector { Vector }
+import ./vector { Vector, is_within_step }
 
 // A stem with nothing to lean on has to be stouter, so a unit makes less of it.
 pub const crossing_stride = 0.16
@@ -47,6 +47,7 @@ pub spec fn has_same_shape(one: Shoot, other: Shoot) -> Bool {
   identical(one.plant, other.plant)
     and identical(one.tip, other.tip)
     and identical(one.stem_end, other.stem_end)
+    and identical(one.hold, other.hold)
 }
 
 // A vine that lets go while it's crossing a gap still has to finish crossing.
@@ -59,6 +60,23 @@ pub fn Shoot.steer(edit self, controls: Controls) {
 
 pub fn Shoot.grow_one_unit(edit self, trellis: [Support], tick: Int) {
   claim @units_grown == old @units_grown + 1 and @plant.species == old @plant.species
+  claim has_grown_from(@plant, old @plant, 1)
+
+  // A unit moves one part of a vine, and no further than its stride. Circling makes no stem.
+  claim match old @activity {
+    :circling => identical(@plant, old @plant) and identical(@stem_end, old @stem_end)
+    :crossing => identical(@tip, old @tip)
+      and identical(@hold, old @hold)
+      and is_within_step(old @stem_end, @stem_end, @hold.at, 0.16)
+    :twining => @hold.support == old @hold.support
+      and (identical(@tip, @hold.at) or identical(@tip, old @tip))
+      and is_within_step(
+        old @hold.at,
+        @hold.at,
+        @goal,
+        if trellis.get(@hold.support)?.kind == :string { 0.5 } else { 0.26 },
+      )
+  }
 
   // Every move to another support is remembered.
   claim if @hold.support == old @hold.support {

@@ -100,3 +100,20 @@ test "no unit makes more than 0.7 of stem" (wall: Wall, species: Species, moves:
     expect before.stem_end.distance_to(after.stem_end) <= 0.7
   })
 }
+
+// A circling tip goes 3.2, and then settles on anything that's within 3 of it.
+test "no unit moves a tip further than its stride" (
+  wall: Wall,
+  species: Species,
+  moves: [Move; 24],
+) {
+  wander(wall, species, moves, (before, after, supports) => {
+    stride = match before.activity {
+      :circling => if after.activity == :circling { 3.2 } else { 6.2 }
+      :crossing => 0.0
+      :twining => if supports[before.hold.support].kind == :cane { 0.26 } else { 0.5 }
+    }
+
+    expect before.tip.distance_to(after.tip) <= stride + 1e-9
+  })
+}

@@ -22,7 +22,17 @@ pub fn Vector.with_length(self, length: F64) -> Vector {
   if @length() == 0.0 { self } else { self * (length / @length()) }
 }
 
+// Rounding is only proved to be small for such points, which go far beyond the wall on every side.
+pub spec fn is_modest(point: Vector) -> Bool { point.x.abs() <= 1e4 and point.y.abs() <= 1e4 }
+
+// Whether a move toward `goal` went no further than `step`, give or take a millionth.
+pub spec fn is_within_step(from: Vector, to: Vector, goal: Vector, step: F64) -> Bool {
+  if is_modest(from) and is_modest(goal) { from.distance_to(to) <= step + 1e-6 }
+}
+
 // The point that's `step` nearer to the goal, or the goal itself if it's within a step.
 pub fn Vector.toward(self, goal: Vector, step: F64) -> Vector {
+  claim if 0.1 <= step <= 4.0 { is_within_step(self, result, goal, step) }
+
   if @distance_to(goal) <= step { goal } else { self + (goal - self).with_length(step) }
 }

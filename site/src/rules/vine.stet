@@ -1,5 +1,6 @@
 // A shoot and the ledger that pays for it. No other file can change either.
 import ./ledger { Ledger, light_per_unit }
+import ./plant { has_grown_from }
 import ./shoot { Activity, Controls, Shoot, has_same_shape }
 import ./species { Species }
 import ./support { Support }
@@ -34,6 +35,9 @@ pub fn Vine.advance(edit self, light: Int, controls: Controls, trellis: [Support
   // It grows as fast as it can afford to, up to its top pace.
   spec affordable = (old @ledger.light + light) / light_per_unit - old @ledger.spent
   claim @ledger.spent == old @ledger.spent + min(affordable, top_pace(old @shoot.activity))
+
+  // Stem and leaves are only added to, and each new node or leaf has cost a unit.
+  claim has_grown_from(@shoot.plant, old @shoot.plant, @ledger.spent - old @ledger.spent)
 
   // However it's steered, a vine that can't afford a unit stays exactly where it is.
   claim if affordable == 0 { has_same_shape(@shoot, old @shoot) }
