@@ -1,5 +1,6 @@
 import ./courtyard
 import ./race { Race }
+import ./referee { Referee }
 import ./report
 import ./rival { Skill }
 import ./shoot { Controls, Shoot }
@@ -107,12 +108,15 @@ fn expect_headway(diaries: [Diary]) {
 }
 
 // Runs a race to its end, with `steer` as the player. The diaries are in the order of the species.
+// A referee checks each tick too, since it would take minutes to run all these races again.
 fn watch(wall: Int, skill: Skill, steer: fn(Race) -> Controls) -> (Race, List<Diary>) {
   var race = Race(wall)
   var diaries = race.vines.map(vine => Diary(vine.shoot))
+  var referee = Referee(race)
   while not race.is_over() {
     rivals = Species.all[1..].map(species => rival.controls(race, species, skill))
     race.advance([steer(race)] + rivals)
+    referee.check_tick(race)
     for index, vine in race.vines { diaries[index].note(vine.shoot) }
   }
 

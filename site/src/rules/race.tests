@@ -1,4 +1,6 @@
+import random
 import ./ledger { light_per_unit }
+import ./referee { Referee }
 import ./sweep { Sweep }
 import ./vector { Vector }
 
@@ -47,6 +49,28 @@ test "no steering makes more stem than the light has paid for" (moves: [Controls
     for index in 1..stem.size { length += stem[index].at.distance_to(stem[index - 1].at) }
     expect length <= 0.7 * F64(vine.ledger.earned())
   }
+}
+
+test "four vines that are steered at random keep within the limits all day" {
+  set_time_limit(5m)
+  wall = each(1..=12)
+  var race = Race(wall), rng = random.new(wall), controls = [Controls {}; 4]
+  var referee = Referee(race)
+  while not race.is_over() {
+    // Each vine changes its sweep about twice a second, and lets go about every ten.
+    for edit one in controls {
+      if rng.below(30) == 0 {
+        one.sweep = Sweep.nearest(rng.between(50, 220), rng.between(-120, 120))
+      }
+
+      one.lets_go = rng.below(600) == 0
+    }
+
+    race.advance(controls)
+    referee.check_tick(race)
+  }
+
+  expect race.vines.all(vine => vine.shoot.catches.size >= 3)
 }
 
 // A leaf as it stands on the wall, worked out without the sun's measures.

@@ -4,7 +4,7 @@ import ./courtyard
 import ./plant { Node, Plant, has_grown_from }
 import ./species { Species }
 import ./support { Support }
-import ./sweep { Forecast, Hold, Sweep, touched, within_reach }
+import ./sweep { Forecast, Hold, Sweep, is_in_reach, touched, within_reach }
 import ./vector { Vector, is_within_step }
 
 // A stem with nothing to lean on has to be stouter, so a unit makes less of it.
@@ -76,6 +76,11 @@ pub fn Shoot.grow_one_unit(edit self, trellis: [Support], tick: Int) {
         @goal,
         if trellis.get(@hold.support)?.kind == :string { 0.5 } else { 0.26 },
       )
+  }
+
+  // Only a circling tip catches anything, and only what's in reach of the place that it holds.
+  claim if @hold.support != old @hold.support {
+    old @activity == :circling and is_in_reach(@hold.support, old @hold, trellis)
   }
 
   // Every move to another support is remembered.

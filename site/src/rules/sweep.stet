@@ -52,8 +52,20 @@ pub fn Circle.carry(self, tip: Vector) -> Vector {
 // A place on a support, which is given by its position in the trellis.
 pub data Hold { support: Int, at: Vector }
 
+// Another support, which comes within the longest reach and a touch of this hold.
+pub spec fn is_in_reach(support: Int, anchor: Hold, trellis: [Support]) -> Bool {
+  0 <= support < trellis.size
+    and support != anchor.support
+    and trellis[support].distance_to(anchor.at) <= 173.0
+}
+
 // The supports that a vine could touch from this hold, apart from the one that it's on.
 pub fn within_reach(anchor: Hold, trellis: [Support]) -> List<Int> {
+  claim every support in result { is_in_reach(support, anchor, trellis) }
+  claim every support in 0..trellis.size {
+    if is_in_reach(support, anchor, trellis) { result.has(support) }
+  }
+
   var near = List<Int>()
   for index, support in trellis {
     if index != anchor.support and support.distance_to(anchor.at) <= F64(longest_reach) + touch {
@@ -76,6 +88,8 @@ pub data Forecast { hold: Hold, end: Vector, units: Int }
 
 // What a tip will catch within one lap, if its sweep stays as it is.
 pub fn Sweep.forecast(self, anchor: Hold, tip: Vector, trellis: [Support]) -> Forecast? {
+  claim if result is some(next) { is_in_reach(next.hold.support, anchor, trellis) }
+
   circle = @circle(anchor.at)
 
   // A tip never strays further from its circle than where it starts.
