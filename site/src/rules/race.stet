@@ -3,7 +3,7 @@ import ./courtyard
 import ./daylight { Daylight, Sun, blade_of }
 import ./plant { ticks_to_bloom }
 import ./rays { Blade, harvest, meets, ray_count }
-import ./shoot { Controls }
+import ./shoot { Controls, keeps_to_forecast }
 import ./species { Species }
 import ./support { Support }
 import ./trellis
@@ -106,6 +106,13 @@ pub fn Race.advance(edit self, controls: [Controls]) {
   }
 
   claim every species, tick in old @arrivals { @arrivals.get(species) == tick }
+
+  // A circling vine only catches what was forecast for the sweep that it was given.
+  claim every index, before in old @vines {
+    if before.shoot.activity == :circling {
+      keeps_to_forecast(@vines[index].shoot, before.shoot, controls[index].sweep, @trellis)
+    }
+  }
 
   // Whoever steers it, no vine grows faster than a sprint.
   claim every index, before in old @vines {

@@ -79,6 +79,9 @@ fn expect_within_reach(shoot: Shoot, before: Stance, trellis: [Support]) {
   expect shoot.tip.distance_to(shoot.hold.at) <= longest_reach + rounding
   if shoot.hold.support != before.hold.support {
     expect shoot.hold.at.distance_to(before.hold.at) <= longest_reach + touch + rounding
+
+    // The claims on forecasts and third catches are about ticks that begin with circling.
+    expect before.activity == :circling
   }
 
   // Leaves stay where the rays are known to reach (daylight.tests).

@@ -4,7 +4,7 @@ import json { Json }
 import ./courtyard
 import ./headway
 import ./race { Race }
-import ./shoot { Controls, crossing_stride }
+import ./shoot { Controls, Shoot, crossing_stride, keeps_to_forecast }
 import ./species { Species }
 import ./sweep { Hold, Sweep, shortest_reach }
 import ./vector { Vector }
@@ -54,20 +54,22 @@ spec fn would_catch_third_time(race: Race, species: Species, sweep: Sweep) -> Bo
     and shoot.catches.count(support => support == next.hold.support) >= 2
 }
 
-// A rival that doesn't plan ahead circles idly at the end of each support, until its next thought.
-// That comes early if it's on course for a third catch, since even an idle sweep can catch things.
-pub fn controls(race: Race, species: Species, skill: Skill) -> Controls {
-  spec can_move_on = race.vine(species).shoot.activity == :circling
+spec fn can_move_on(race: Race, species: Species) -> Bool {
+  race.vine(species).shoot.activity == :circling
     and not race.has_arrived(species)
     and any sweep: Sweep {
       would_catch(race, species, sweep) and not would_catch_third_time(race, species, sweep)
     }
+}
 
+// A rival that doesn't plan ahead circles idly at the end of each support, until its next thought.
+// That comes early if it's on course for a third catch, since even an idle sweep can catch things.
+pub fn controls(race: Race, species: Species, skill: Skill) -> Controls {
   // A rival that could catch something else is never on course for a third catch.
-  claim if can_move_on { not would_catch_third_time(race, species, result.sweep) }
+  claim if can_move_on(race, species) { not would_catch_third_time(race, species, result.sweep) }
 
   // Nor does it choose to circle in one place, however shaded the ways on are.
-  claim if can_move_on and race.tick % skill.ticks_per_thought == Int(species) {
+  claim if can_move_on(race, species) and race.tick % skill.ticks_per_thought == Int(species) {
     would_catch(race, species, result.sweep)
   }
 
@@ -81,6 +83,19 @@ pub fn controls(race: Race, species: Species, skill: Skill) -> Controls {
 
   (sun_love, spite) = temperament(species)
   Mind { race, species, sun_love, spite: spite * skill.spite }.decide() else habit
+}
+
+// So the catch that it really makes is no third catch. `after` is the rival's shoot one tick later,
+// and `Race.advance` claims that it keeps to the forecast.
+pub proof fn makes_no_third_catch(race: Race, species: Species, skill: Skill, after: Shoot) {
+  spec before = race.vine(species).shoot
+  claim if can_move_on(race, species)
+      and controls(race, species, skill) returns chosen
+      and keeps_to_forecast(after, before, chosen.sweep, race.trellis)
+      and after.catches != before.catches
+      and after.goal.y != courtyard.patch_level {
+    after.catches.count(support => support == after.hold.support) <= 2
+  }
 }
 
 type Mind { race: read Race, species: Species, sun_love: F64, spite: F64 }

@@ -4,7 +4,7 @@ import ./courtyard
 import ./plant { Node, Plant, has_grown_from }
 import ./species { Species }
 import ./support { Support }
-import ./sweep { Forecast, Hold, Sweep, is_in_reach, touched, within_reach }
+import ./sweep { Forecast, Hold, Sweep, is_in_reach, touched }
 import ./vector { Vector, is_within_step }
 
 // A stem with nothing to lean on has to be stouter, so a unit makes less of it.
@@ -53,9 +53,25 @@ pub spec fn has_same_shape(one: Shoot, other: Shoot) -> Bool {
 // A vine that lets go while it's crossing a gap still has to finish crossing.
 pub fn Shoot.steer(edit self, controls: Controls) {
   claim has_same_shape(self, old self) and @units_grown == old @units_grown
+  claim @sweep == controls.sweep and @activity == old @activity and @catches == old @catches
 
   @sweep = controls.sweep
   if controls.lets_go { @goal = @hold.at }
+}
+
+// A shoot that was circling has caught nothing since, or else just what this sweep's forecast gave.
+pub spec fn keeps_to_forecast(
+  after: Shoot,
+  before: Shoot,
+  sweep: Sweep,
+  trellis: [Support],
+) -> Bool {
+  if after.catches != before.catches {
+    sweep.forecast(before.hold, before.tip, trellis) is some(next)
+      and identical(after.hold, next.hold)
+      and identical(after.goal, next.end)
+      and after.catches == before.catches + [next.hold.support]
+  }
 }
 
 pub fn Shoot.grow_one_unit(edit self, trellis: [Support], tick: Int) {
@@ -83,6 +99,8 @@ pub fn Shoot.grow_one_unit(edit self, trellis: [Support], tick: Int) {
     old @activity == :circling and is_in_reach(@hold.support, old @hold, trellis)
   }
 
+  claim if old @activity == :circling { keeps_to_forecast(self, old self, old @sweep, trellis) }
+
   // Every move to another support is remembered.
   claim if @hold.support == old @hold.support {
     @catches == old @catches
@@ -104,8 +122,10 @@ pub fn Shoot.forecast(self, sweep: Sweep, trellis: [Support]) -> Forecast? {
 }
 
 fn Shoot.circle(edit self, trellis: [Support]) {
-  @tip = @sweep.circle(@hold.at).carry(@tip)
-  caught = touched(@tip, @hold, within_reach(@hold, trellis), trellis) else return
+  circle = @sweep.circle(@hold.at)
+  near = circle.in_path(@hold, @tip, trellis)
+  @tip = circle.carry(@tip)
+  caught = touched(@tip, @hold, near, trellis) else return
   @hold = caught
   @tip = caught.at
   @goal = trellis[caught.support].end_for(@sweep.lean)

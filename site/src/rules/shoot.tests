@@ -1,3 +1,4 @@
+import random
 import ./trellis
 
 // The morning glory's pot is at (140, 1160). Its cane is 52 tall, and a string runs 100 above that.
@@ -116,4 +117,80 @@ test "no unit moves a tip further than its stride" (
 
     expect before.tip.distance_to(after.tip) <= stride + 1e-9
   })
+}
+
+// This looks at every support on the wall, where the game only looks at those that are near.
+test "a tip catches whatever it touches, and nothing else" (
+  wall: Wall,
+  species: Species,
+  moves: [Move; 24],
+) {
+  set_time_limit(120s)
+  wander(wall, species, moves, (before, after, supports) => {
+    if before.activity != :circling { return }
+    tip = before.sweep.circle(before.hold.at).carry(before.tip)
+    touching = supports.find_where(support => {
+      support != supports[before.hold.support] and support.distance_to(tip) <= 3.0
+    })
+
+    if touching is some(support) and tip.distance_to(before.hold.at) >= 26.0 {
+      expect after.hold.support == support and after.hold.at.distance_to(tip) <= 3.0
+    } else {
+      expect after.hold == before.hold and after.tip == tip
+    }
+  })
+}
+
+// Lets go, and then circles with this sweep. It gives up after going round so many times.
+fn try_sweep(take shoot: Shoot, sweep: Sweep, supports: [Support], turns: Int) -> Forecast? {
+  shoot.steer(Controls { sweep, lets_go: true })
+  while shoot.activity != :circling { shoot.grow_one_unit(supports, 0) }
+  center = sweep.circle(shoot.hold.at).center
+  var units = 0, degrees = 0.0
+  while degrees < 360.0 * F64(turns) {
+    lean = (shoot.tip - center).lean()
+    shoot.grow_one_unit(supports, 0)
+    units += 1
+    if shoot.activity != :circling { return Forecast { hold: shoot.hold, end: shoot.goal, units } }
+    degrees += (lean - (shoot.tip - center).lean() + 540.0) % 360.0 - 180.0
+  }
+
+  none
+}
+
+fn expect_true_forecast(shoot: Shoot, sweep: Sweep, supports: [Support]) {
+  forecast = shoot.forecast(sweep, supports)
+
+  // A forecast looks a little further than one turn.
+  expect try_sweep(shoot, sweep, supports, if forecast is none { 1 } else { 2 }) == forecast
+}
+
+test "a tip catches just what was forecast, wherever it is" (
+  wall: Wall,
+  species: Species,
+  moves: [(Move, Sweep); 24],
+) {
+  set_time_limit(120s)
+  supports = trellis.build(wall)
+  var shoot = Shoot(species, supports)
+  for (move, sweep) in moves {
+    shoot.steer(move.controls)
+    for _ in 0..=3 * Int(move.units) { shoot.grow_one_unit(supports, 0) }
+    expect_true_forecast(shoot, sweep, supports)
+  }
+}
+
+test "a tip catches just what was forecast, all the way up every wall" {
+  set_time_limit(120s)
+  wall = each(1..=99)
+  supports = trellis.build(wall)
+  var shoot = Shoot(Species.all[wall % 4], supports), rng = random.new(wall)
+  for _ in 0..150 {
+    sweep = Sweep.nearest(rng.between(50, 170), rng.between(-120, 120))
+    expect_true_forecast(shoot, sweep, supports)
+    shoot.steer(Controls { sweep: Sweep.nearest(170, rng.between(-40, 40)) })
+    for _ in 0..rng.below(200) { shoot.grow_one_unit(supports, 0) }
+  }
+
+  expect shoot.plant.stem.any(node => node.at.y < 100.0)
 }

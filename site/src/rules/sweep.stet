@@ -60,7 +60,7 @@ pub spec fn is_in_reach(support: Int, anchor: Hold, trellis: [Support]) -> Bool 
 }
 
 // The supports that a vine could touch from this hold, apart from the one that it's on.
-pub fn within_reach(anchor: Hold, trellis: [Support]) -> List<Int> {
+fn within_reach(anchor: Hold, trellis: [Support]) -> List<Int> {
   claim every support in result { is_in_reach(support, anchor, trellis) }
   claim every support in 0..trellis.size {
     if is_in_reach(support, anchor, trellis) { result.has(support) }
@@ -76,6 +76,13 @@ pub fn within_reach(anchor: Hold, trellis: [Support]) -> List<Int> {
   near
 }
 
+// Those of them that a tip could touch as it goes round this circle. It never strays further from
+// the circle than where it is now.
+pub fn Circle.in_path(self, anchor: Hold, tip: Vector, trellis: [Support]) -> List<Int> {
+  range = max(@radius, tip.distance_to(@center)) + touch
+  within_reach(anchor, trellis).filter(index => trellis[index].distance_to(@center) <= range)
+}
+
 // What the tip is touching, out of the supports that are `near`.
 pub fn touched(tip: Vector, anchor: Hold, near: [Int], trellis: [Support]) -> Hold? {
   if tip.distance_to(anchor.at) < shortest_catch { return none }
@@ -86,21 +93,27 @@ pub fn touched(tip: Vector, anchor: Hold, near: [Int], trellis: [Support]) -> Ho
 // `units` is the growth that's spent on circling, and `end` is where the vine would twine to.
 pub data Forecast { hold: Hold, end: Vector, units: Int }
 
-// What a tip will catch within one lap, if its sweep stays as it is.
+// What a tip will catch within one lap, if its sweep stays as it is. No two laps are quite the
+// same, so a tip that only just misses a support may graze it on a later one.
 pub fn Sweep.forecast(self, anchor: Hold, tip: Vector, trellis: [Support]) -> Forecast? {
   claim if result is some(next) { is_in_reach(next.hold.support, anchor, trellis) }
 
+  // Whatever the very next unit would catch is forecast.
+  spec path = @circle(anchor.at)
+  claim if touched(path.carry(tip), anchor, path.in_path(anchor, tip, trellis), trellis)
+      is some(hold) {
+    result is some(next)
+      and next.units == 1
+      and identical(next.hold, hold)
+      and identical(next.end, trellis[hold.support].end_for(@lean))
+  }
+
   circle = @circle(anchor.at)
-
-  // A tip never strays further from its circle than where it starts.
-  range = max(circle.radius, tip.distance_to(circle.center)) + touch
-  near = within_reach(anchor, trellis)
-    .filter(index => { trellis[index].distance_to(circle.center) <= range })
-
+  near = circle.in_path(anchor, tip, trellis)
   if near.is_empty() { return none }
   lap = tip.distance_to(circle.center) + 7.0 * circle.radius
   var ahead = tip
-  for units in 1..=(lap / stride).to_int_clamped() {
+  for units in 1..=(lap / stride).to_int_clamped(low: 1) {
     ahead = circle.carry(ahead)
     if touched(ahead, anchor, near, trellis) is some(hold) {
       return Forecast { hold, end: trellis[hold.support].end_for(@lean), units }

@@ -1,5 +1,6 @@
 import ./courtyard
 import ./trellis
+import ./vine { sprint_pace }
 
 const anchor = Hold { support: 0, at: Vector { x: 500.0, y: 500.0 } }
 
@@ -58,6 +59,15 @@ test "waving the sweep about makes a tip no faster and no longer" (sweeps: List<
       expect next.distance_to(tip) <= 3.2001 and next.distance_to(anchor.at) <= 170.0001
       tip = next
     }
+  }
+}
+
+// A sprint's last units may go on circling, which nobody has had a tick to steer.
+test "a tip can't catch anything in the tick when it begins to circle" (sweep: Sweep) {
+  var tip = anchor.at
+  for _ in 1..sprint_pace {
+    tip = sweep.circle(anchor.at).carry(tip)
+    expect touched(tip, anchor, [1], [canes[0], upright_cane(tip.x, 600.0, 400.0)]) is none
   }
 }
 

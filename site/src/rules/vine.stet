@@ -1,7 +1,7 @@
 // A shoot and the ledger that pays for it. No other file can change either.
 import ./ledger { Ledger, light_per_unit }
 import ./plant { has_grown_from }
-import ./shoot { Activity, Controls, Shoot, has_same_shape }
+import ./shoot { Activity, Controls, Shoot, has_same_shape, keeps_to_forecast }
 import ./species { Species }
 import ./support { Support }
 
@@ -38,6 +38,10 @@ pub fn Vine.advance(edit self, light: Int, controls: Controls, trellis: [Support
 
   // Stem and leaves are only added to, and each new node or leaf has cost a unit.
   claim has_grown_from(@shoot.plant, old @shoot.plant, @ledger.spent - old @ledger.spent)
+
+  claim if old @shoot.activity == :circling {
+    keeps_to_forecast(@shoot, old @shoot, controls.sweep, trellis)
+  }
 
   // However it's steered, a vine that can't afford a unit stays exactly where it is.
   claim if affordable == 0 { has_same_shape(@shoot, old @shoot) }
