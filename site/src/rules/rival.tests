@@ -1,3 +1,8 @@
+import ./race { staged }
+import ./support { Support }
+import ./trellis
+import ./vine { Vine }
+
 fn run_until(tick: Int, wall_number: Int, skill: Skill) -> Race {
   var race = Race(wall_number)
   while race.tick < tick and race.arrivals.is_empty() {
@@ -48,4 +53,61 @@ test "a rival prefers sun to shade, and stolen sun most of all" {
   expect score_of_crossing(mind, -84.0) < 0.0
   expect score_of_crossing(mind, 500.0).is_near(10.0, 0.001)
   expect score_of_crossing(mind, 84.0).is_near(18.0, 0.001)
+}
+
+fn cane(foot: Vector, top: Vector) -> Support { Support { kind: :cane, foot, top } }
+
+// A vine that has grown in a straight line from its pot to this point.
+fn grown_to(species: Species, end: Vector) -> Vine {
+  route = [cane(courtyard.pot(species), end); 4]
+  var vine = Vine(species, route)
+  while vine.shoot.activity == :twining { vine.advance(400, Controls {}, route, 0) }
+  vine
+}
+
+type Side = left | right
+
+// It's noon, and the chooser is at the top of its own cane, between two others that are just alike.
+// Its neighbor on one side has grown toward it, to 30 short of its pot and this far up.
+fn side_chosen(chooser: Species, skill: Skill, neighbor_side: Side, neighbor_height: F64) -> Side {
+  (step, outward) = if neighbor_side == :left { (-1, -1.0) } else { (1, 1.0) }
+  pot = courtyard.pot(chooser)
+  fork = [-60.0, 60.0].map(x => cane(pot + Vector { x, y: -110.0 }, pot + Vector { x, y: -210.0 }))
+  supports = trellis.build(1)[..4] + fork
+
+  var vines = Species.all.map(species => Vine(species, supports))
+  vines[Int(chooser)] = grown_to(chooser, supports[Int(chooser)].top)
+  neighbor = Species.all[Int(chooser) + step]
+  vines[Int(neighbor)] = grown_to(neighbor, pot + Vector { x: 30.0 * outward, y: -neighbor_height })
+
+  var race = staged(supports, vines, courtyard.noon)
+  stay = Controls { sweep: Sweep { reach: 50 }, lets_go: true }
+  while race.vine(chooser).shoot.catches.is_empty() and not race.is_over() {
+    race.advance(Species.all.map(species => if species == chooser {
+      controls(race, species, skill)
+    } else {
+      stay
+    }))
+  }
+
+  match race.vine(chooser).shoot.catches {
+    [4] => :left
+    [5] => :right
+    else => panic("the chooser catches one side of the fork")
+  }
+}
+
+test "of two canes that are alike, a rival catches the one that's in the sun" {
+  (chooser, skill) =
+    (each(Species.bean, Species.bindweed), each(Skill.gentle, Skill.keen, Skill.ruthless))
+  expect side_chosen(chooser, skill, :left, 310.0) == :right
+  expect side_chosen(chooser, skill, :right, 310.0) == :left
+}
+
+test "only a spiteful rival turns away from the patch to get over a straggler's leaves" {
+  // The patch will be to the left of the bindweed, and both canes are in the sun.
+  (skill, side) =
+    each((Skill.gentle, Side.left), (Skill.keen, Side.right), (Skill.ruthless, Side.right))
+  expect side_chosen(:bindweed, skill, :left, 30.0) == :left
+  expect side_chosen(:bindweed, skill, :right, 30.0) == side
 }
