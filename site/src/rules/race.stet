@@ -107,6 +107,14 @@ pub fn Race.advance(edit self, controls: [Controls]) {
 
   claim every species, tick in old @arrivals { @arrivals.get(species) == tick }
 
+  // Any other arrives just when its stem is in the sun patch.
+  claim every vine in @vines {
+    if not (old @arrivals).has(vine.species()) {
+      @arrivals.get(vine.species())
+        == if courtyard.is_in_patch(vine.shoot.stem_end, @tick) { some(@tick) } else { none }
+    }
+  }
+
   // A circling vine only catches what was forecast for the sweep that it was given.
   claim every index, before in old @vines {
     if before.shoot.activity == :circling {
@@ -127,17 +135,32 @@ pub fn Race.advance(edit self, controls: [Controls]) {
 
   @tick += 1
   @daylight = shine(@vines, @tick)
-  for vine in @vines {
+  for done, vine in @vines {
+    invariant every species, tick in old @arrivals { @arrivals.get(species) == tick }
+    invariant every index, other in @vines {
+      if not (old @arrivals).has(other.species()) {
+        is_in = index < done and courtyard.is_in_patch(other.shoot.stem_end, @tick)
+        @arrivals.get(other.species()) == if is_in { some(@tick) } else { none }
+      }
+    }
+
     if courtyard.is_in_patch(vine.shoot.stem_end, @tick) and not @arrivals.has(vine.species()) {
       @arrivals[vine.species()] = @tick
     }
   }
 }
 
+// Whether one vine arrived before another, or is higher while neither has arrived.
+spec fn Race.is_ahead(self, one: Species, other: Species) -> Bool {
+  if @arrivals.get(one) is some(tick) { return tick < (@arrivals.get(other) else Int.max_value()) }
+  not @has_arrived(other) and @vine(one).shoot.stem_end.y < @vine(other).shoot.stem_end.y
+}
+
 // The vines from first place to last. Those that haven't arrived go by height, and then by how
 // near they are to the patch.
 pub fn Race.standings(self) -> List<Species> {
   claim is_permutation(result, Species.all)
+  claim every place in 1..result.size { not @is_ahead(result[place], result[place - 1]) }
 
   Species.all.sorted_by(species => {
     end = @vine(species).shoot.stem_end

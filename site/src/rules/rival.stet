@@ -121,18 +121,42 @@ fn Mind.decide(self) -> Controls? {
 // When every way up is shaded, the best score goes to the shortest hop, even one that leads
 // straight back. So only climbs and detours are scored, and a rival soon runs out of detours.
 fn Mind.best_choice(self, anchor: Hold, tip: Vector) -> Choice? {
-  catches = @race.vine(@species).shoot.catches
+  // It picks the best score of the usual sweeps that would get it anywhere, if there are any.
+  claim if result is some(best) {
+    @merit(best.sweep, anchor, tip) is some(score) and identical(score, best.score)
+  }
+
+  claim every sweep in sweeps_to_try {
+    if @merit(sweep, anchor, tip) is some(score) and score > F64.min_value() {
+      result is some(best) and score <= best.score
+    }
+  }
+
+  // It only aims sideways or downward at a support that's new to it, or at a top string.
+  claim if result is some(best) {
+    best.sweep.forecast(anchor, tip, @race.trellis) is some(next)
+      and (next.end.y < anchor.at.y
+        or next.end.y == courtyard.patch_level
+        or not @race.vine(@species).shoot.catches.has(next.hold.support))
+  }
+
   var best: Choice? = none
   for sweep in sweeps_to_try {
-    forecast = sweep.forecast(anchor, tip, @race.trellis) else continue
-    if headway.of_catch(forecast, anchor, catches) is :retreat | :third_catch { continue }
-    score = @stretch_score(anchor.at, forecast.hold.at, crossing_stride)
-      + @twining_score(forecast.hold, forecast.end)
-      - F64(forecast.units) * usual_stride
+    score = @merit(sweep, anchor, tip) else continue
     if score > (best?.score else F64.min_value()) { best = Choice { sweep, score } }
   }
 
   best
+}
+
+// The score of the route that a sweep leads to, unless it catches nothing or makes no headway.
+fn Mind.merit(self, sweep: Sweep, anchor: Hold, tip: Vector) -> F64? {
+  forecast = try sweep.forecast(anchor, tip, @race.trellis)
+  catches = @race.vine(@species).shoot.catches
+  if headway.of_catch(forecast, anchor, catches) is :retreat | :third_catch { return none }
+  @stretch_score(anchor.at, forecast.hold.at, crossing_stride)
+    + @twining_score(forecast.hold, forecast.end)
+    - F64(forecast.units) * usual_stride
 }
 
 fn Mind.twining_score(self, hold: Hold, end: Vector) -> F64 {
