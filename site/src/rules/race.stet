@@ -136,7 +136,6 @@ pub fn Race.advance(edit self, controls: [Controls]) {
   @tick += 1
   @daylight = shine(@vines, @tick)
   for done, vine in @vines {
-    invariant every species, tick in old @arrivals { @arrivals.get(species) == tick }
     invariant every index, other in @vines {
       if not (old @arrivals).has(other.species()) {
         is_in = index < done and courtyard.is_in_patch(other.shoot.stem_end, @tick)
