@@ -7,6 +7,18 @@ test "a support stops at its ends" {
   expect string.distance_to(Vector { x: 340.0, y: 530.0 }) == 50.0
 }
 
+// The claims on reach measure with this, so it's compared with a walk along the support.
+test "the nearest point is on the support, and none is nearer" (top: (u8, u8), point: (u8, u8)) {
+  span = Vector { x: F64(top.0) - 128.0, y: -1.0 - F64(top.1) }
+  support = Support { kind: :cane, foot: left, top: left + span }
+  from = Vector { x: 2.0 * F64(point.0) - 156.0, y: 600.0 - 2.0 * F64(point.1) }
+  walk = List.filled_by(301, step => left + span * (F64(step) / 300.0))
+  nearest = support.nearest_point(from)
+  expect walk.any(step => step.distance_to(nearest) <= 0.5)
+  expect walk.all(step => step.distance_to(from) >= support.distance_to(from) - 1e-9)
+  expect support.distance_to(from).is_near((from.x - nearest.x).hypot(from.y - nearest.y), 1e-9)
+}
+
 test "a vine follows a level string the way that it leans" {
   (foot, top) = each((left, right), (right, left))
   string = Support { kind: :string, foot, top }
