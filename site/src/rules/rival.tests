@@ -111,3 +111,22 @@ test "only a spiteful rival turns away from the patch to get over a straggler's 
   expect side_chosen(:bindweed, skill, :left, 30.0) == :left
   expect side_chosen(:bindweed, skill, :right, 30.0) == side
 }
+
+test "a rival lets go of a shaded cane for a sunny one, and otherwise keeps hold" {
+  (skill, is_shaded) = (each(Skill.gentle, Skill.keen, Skill.ruthless), each(false, true))
+  pot = courtyard.pot(:bindweed)
+  var supports =
+    trellis.build(1)[..4] + [cane(pot + Vector { x: 70.0 }, pot + Vector { x: 70.0, y: -300.0 })]
+  supports[2] = cane(pot, pot + Vector { y: -300.0 })
+  var vines = Species.all.map(species => Vine(species, supports))
+  if is_shaded {
+    vines[1] = grown_to(:bean, pot + Vector { x: 20.0, y: -330.0 })
+  }
+
+  // Each grade thinks at this tick, which is near noon.
+  chosen = controls(staged(supports, vines, 1322), :bindweed, skill)
+  expect chosen.lets_go == is_shaded
+  if is_shaded {
+    expect vines[2].shoot.forecast(chosen.sweep, supports)?.hold.support == 4
+  }
+}
