@@ -40,6 +40,20 @@ test "a vine that heads for the patch wins, and then rests until sunset" {
   expect race.standings() == [:bindweed, :bean, :glory, :susan]
 }
 
+test "a vine that twines along a top string away from the patch can turn back and arrive" {
+  var race = Race(13), controls = Controls { sweep: Sweep { reach: 170, lean: -4 } }
+  while not race.has_arrived(:glory) and not race.is_over() {
+    shoot = race.vine(:glory).shoot
+    if shoot.activity == :circling and shoot.hold.at.y == courtyard.patch_level {
+      controls.sweep.lean = 90
+    }
+
+    race.advance([controls, curl_up, curl_up, curl_up])
+  }
+
+  expect controls.sweep.lean == 90 and race.has_arrived(:glory)
+}
+
 test "no steering makes more stem than the light has paid for" (moves: [Controls; 12], wall: u8) {
   set_time_limit(120s)
   var race = Race(wall)
