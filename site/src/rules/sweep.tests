@@ -84,3 +84,39 @@ test "no support below the top string is a dead end" {
     }
   }
 }
+
+// These are the sweeps that the arrow keys can make. The widest come first, as they catch most.
+const keyed_sweeps = List.filled_by(61 * 121, index => {
+  Sweep.nearest(170 - 2 * (index / 121), 2 * (index % 121) - 120)
+})
+
+// Whether some sweep leads higher, or to another of the top strings, which lead through the patch.
+fn has_way_on(hold: Hold, supports: [Support]) -> Bool {
+  aimed = supports
+    .filter(other => other.top.y < hold.at.y or other.top.y == courtyard.patch_level)
+    .map(other => other.nearest_point(hold.at) - hold.at)
+    .filter(offset => offset.length() <= 173.0)
+    .map(offset => Sweep.nearest(170, Sweep.reaching(offset).lean / 2 * 2))
+
+  aimed.any(sweep => leads_on(sweep, hold, supports))
+    or keyed_sweeps.any(sweep => leads_on(sweep, hold, supports))
+}
+
+fn leads_on(sweep: Sweep, hold: Hold, supports: [Support]) -> Bool {
+  sweep.forecast(hold, hold.at, supports) is some(next)
+    and (next.end.y < hold.at.y or next.end.y == courtyard.patch_level)
+}
+
+test "wherever a vine stops or lets go, it has a way on to the patch" {
+  set_time_limit(5m)
+  supports = trellis.build(each(1..=99))
+  for index, support in supports {
+    for step in 0..=100 {
+      at = support.foot + (support.top - support.foot) * (F64(step) / 100.0)
+
+      // No sweep gets down to the foot of a rival's cane, and a rival only lets go for a catch.
+      if 1 <= index <= 3 and at.y > 1158.0 { continue }
+      expect has_way_on(Hold { support: index, at }, supports)
+    }
+  }
+}
