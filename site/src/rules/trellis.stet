@@ -10,6 +10,10 @@ const first_row = 1018.0
 const row_count = 7
 const row_height = 130.0
 
+// A vine can't catch the string that it's on, and there may be nothing in reach below. So the outer
+// top strings stop this far from the wall's edge, where the next one is still in reach.
+const top_margin = 120.0
+
 // A piece's ends are measured rightward and upward from the middle of its panel's base.
 data Piece { kind: Kind, foot: (Int, Int), top: (Int, Int) }
 
@@ -54,7 +58,7 @@ fn column(x: F64, edit rng: random.Rng) -> List<Support> {
   }
 
   y = courtyard.patch_level
-  (foot, top) = (Vector { x: x - 100.0, y }, Vector { x: x + 100.0, y })
+  (foot, top) = (Vector { x: max(x - 100.0, top_margin), y }, Vector { x: x + 100.0, y })
   supports + [Support { kind: :string, foot, top }]
 }
 
