@@ -67,16 +67,32 @@ fn grown_to(species: Species, end: Vector) -> Vine {
 
 type Side = left | right
 
-// It's noon, and the chooser is at the top of its own cane, between two others that are just alike.
-// Its neighbor on one side has grown toward it, to 30 short of its pot and this far up.
-fn side_chosen(chooser: Species, skill: Skill, neighbor_side: Side, neighbor_height: F64) -> Side {
+// It's noon, and the chooser is nearing the top of its own cane, between two that are just alike.
+// Their feet are `gap` to each side of that top, and `rise` above it. Its neighbor on one side has
+// grown toward it, to 30 short of its pot and this far up.
+fn side_chosen(
+  chooser: Species,
+  skill: Skill,
+  neighbor_side: Side,
+  neighbor_height: F64,
+  gap: F64 = 60.0,
+  rise: F64 = 10.0,
+) -> Side {
   (step, outward) = if neighbor_side == :left { (-1, -1.0) } else { (1, 1.0) }
   pot = courtyard.pot(chooser)
-  fork = [-60.0, 60.0].map(x => cane(pot + Vector { x, y: -110.0 }, pot + Vector { x, y: -210.0 }))
-  supports = trellis.build(1)[..4] + fork
+  fork = [-1.0, 1.0].map(side => {
+    level = pot - Vector { y: 100.0 + rise }
+    cane(level + Vector { x: gap * side }, level + Vector { x: 60.0 * side, y: -100.0 })
+  })
 
+  supports = trellis.build(1)[..4] + fork
   var vines = Species.all.map(species => Vine(species, supports))
-  vines[Int(chooser)] = grown_to(chooser, supports[Int(chooser)].top)
+
+  // It climbs the last 15 by itself, so that it gets to the top with a sweep of its own.
+  while vines[Int(chooser)].shoot.hold.at.y > pot.y - 85.0 {
+    vines[Int(chooser)].advance(400, Controls {}, supports, 0)
+  }
+
   neighbor = Species.all[Int(chooser) + step]
   vines[Int(neighbor)] = grown_to(neighbor, pot + Vector { x: 30.0 * outward, y: -neighbor_height })
 
@@ -102,6 +118,13 @@ test "of two canes that are alike, a rival catches the one that's in the sun" {
     (each(Species.bean, Species.bindweed), each(Skill.gentle, Skill.keen, Skill.ruthless))
   expect side_chosen(chooser, skill, :left, 310.0) == :right
   expect side_chosen(chooser, skill, :right, 310.0) == :left
+}
+
+test "a rival catches the sunny cane even when both are close enough to touch by idling" {
+  (chooser, skill) =
+    (each(Species.bean, Species.bindweed), each(Skill.gentle, Skill.keen, Skill.ruthless))
+  expect side_chosen(chooser, skill, :left, 310.0, gap: 16.0, rise: 30.0) == :right
+  expect side_chosen(chooser, skill, :right, 310.0, gap: 16.0, rise: 30.0) == :left
 }
 
 test "only a spiteful rival turns away from the patch to get over a straggler's leaves" {
