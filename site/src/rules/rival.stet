@@ -37,6 +37,9 @@ const ticks_per_climb = 2.2
 const safe_lead = 50.0
 const sample_spacing = 16.0
 
+// What a rival circles with until it has chosen a sweep.
+const idle_sweep = Sweep { reach: shortest_reach }
+
 const sweeps_to_try = [60, 95, 130, 170].flat_map(reach => {
   List.filled_by(9, step => Sweep.nearest(reach, 25 * step - 100))
 })
@@ -73,16 +76,24 @@ pub fn controls(race: Race, species: Species, skill: Skill) -> Controls {
     would_catch(race, species, result.sweep)
   }
 
+  // Idling catches nothing. When a circling rival sets out for a support, that's its best choice.
+  spec now = race.vine(species).shoot
+  claim if can_move_on(race, species)
+      and (now.sweep == idle_sweep or result.sweep != now.sweep)
+      and would_catch(race, species, result.sweep)
+      and Mind(race, species, skill).best_choice(now.hold, now.tip) is some(best) {
+    result.sweep == best.sweep
+  }
+
   shoot = race.vine(species).shoot
   keeps_aim = skill.plans_ahead or shoot.activity == :circling
-  habit = Controls { sweep: if keeps_aim { shoot.sweep } else { Sweep { reach: shortest_reach } } }
+  habit = Controls { sweep: if keeps_aim { shoot.sweep } else { idle_sweep } }
   is_thinking = race.tick % skill.ticks_per_thought == Int(species)
     or (shoot.activity == :circling
       and headway.of_sweep(habit.sweep, shoot, race.trellis) == some(:third_catch))
   if not is_thinking or race.has_arrived(species) { return habit }
 
-  (sun_love, spite) = temperament(species)
-  Mind { race, species, sun_love, spite: spite * skill.spite }.decide() else habit
+  Mind(race, species, skill).decide() else habit
 }
 
 // So the catch that it really makes is no third catch. `after` is the rival's shoot one tick later,
@@ -100,6 +111,11 @@ pub proof fn makes_no_third_catch(race: Race, species: Species, skill: Skill, af
 
 type Mind { race: read Race, species: Species, sun_love: F64, spite: F64 }
 data Choice { sweep: Sweep, score: F64 }
+
+fn Mind.new(race: Race, species: Species, skill: Skill) -> Mind {
+  (sun_love, spite) = temperament(species)
+  Mind { race, species, sun_love, spite: spite * skill.spite }
+}
 
 // A rival lets go if it can catch something better than the rest of its own support. Otherwise it
 // gets its sweep ready for the end of that support.

@@ -67,7 +67,7 @@ fn grown_to(species: Species, end: Vector) -> Vine {
 
 type Side = left | right
 
-// It's noon, and the chooser is nearing the top of its own cane, between two that are just alike.
+// The chooser is nearing the top of its own cane at this tick, between two that are just alike.
 // Their feet are `gap` to each side of that top, and `rise` above it. Its neighbor on one side has
 // grown toward it, to 30 short of its pot and this far up.
 fn side_chosen(
@@ -77,6 +77,7 @@ fn side_chosen(
   neighbor_height: F64,
   gap: F64 = 60.0,
   rise: F64 = 10.0,
+  tick: Int = courtyard.noon,
 ) -> Side {
   (step, outward) = if neighbor_side == :left { (-1, -1.0) } else { (1, 1.0) }
   pot = courtyard.pot(chooser)
@@ -96,7 +97,7 @@ fn side_chosen(
   neighbor = Species.all[Int(chooser) + step]
   vines[Int(neighbor)] = grown_to(neighbor, pot + Vector { x: 30.0 * outward, y: -neighbor_height })
 
-  var race = staged(supports, vines, courtyard.noon)
+  var race = staged(supports, vines, tick)
   stay = Controls { sweep: Sweep { reach: 50 }, lets_go: true }
   while race.vine(chooser).shoot.catches.is_empty() and not race.is_over() {
     race.advance(Species.all.map(species => if species == chooser {
@@ -125,6 +126,25 @@ test "a rival catches the sunny cane even when both are close enough to touch by
     (each(Species.bean, Species.bindweed), each(Skill.gentle, Skill.keen, Skill.ruthless))
   expect side_chosen(chooser, skill, :left, 310.0, gap: 16.0, rise: 30.0) == :right
   expect side_chosen(chooser, skill, :right, 310.0, gap: 16.0, rise: 30.0) == :left
+}
+
+type Gap = Int where 4 <= it <= 60
+type Rise = Int where 10 <= it <= 40
+
+// The sun is high at these ticks, which span a gentle rival's time between thoughts.
+type Midday = Int where courtyard.noon - 165 <= it <= courtyard.noon + 165
+
+test "a rival catches the sunny cane, however near the canes are and whenever it gets to them" (
+  skill: Skill,
+  shaded: Side,
+  gap: Gap,
+  rise: Rise,
+  tick: Midday,
+) {
+  set_time_limit(120s)
+  chooser = each(Species.bean, Species.bindweed)
+  caught = side_chosen(chooser, skill, shaded, 310.0, gap: F64(gap), rise: F64(rise), tick: tick)
+  expect caught != shaded
 }
 
 test "only a spiteful rival turns away from the patch to get over a straggler's leaves" {
