@@ -66,7 +66,7 @@ spec fn can_move_on(race: Race, species: Species) -> Bool {
 }
 
 // A rival that doesn't plan ahead circles idly at the end of each support, until its next thought.
-// That comes early if it's on course for a third catch, since even an idle sweep can catch things.
+// That comes early if it's on course for a catch that it hasn't chosen, or for a third catch.
 pub fn controls(race: Race, species: Species, skill: Skill) -> Controls {
   // A rival that could catch something else is never on course for a third catch.
   claim if can_move_on(race, species) { not would_catch_third_time(race, species, result.sweep) }
@@ -90,7 +90,8 @@ pub fn controls(race: Race, species: Species, skill: Skill) -> Controls {
   habit = Controls { sweep: if keeps_aim { shoot.sweep } else { idle_sweep } }
   is_thinking = race.tick % skill.ticks_per_thought == Int(species)
     or (shoot.activity == :circling
-      and headway.of_sweep(habit.sweep, shoot, race.trellis) == some(:third_catch))
+      and headway.of_sweep(habit.sweep, shoot, race.trellis) is some(course)
+      and (habit.sweep == idle_sweep or course == :third_catch))
   if not is_thinking or race.has_arrived(species) { return habit }
 
   Mind(race, species, skill).decide() else habit
