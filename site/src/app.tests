@@ -1,5 +1,7 @@
-import test_tabs { TestColor, css, open_tab, wait }
+import test_tabs { BoundingBox, BrowserTab, TestColor, css, open_tab, wait }
+import ./paint/camera { Camera }
 import ./playing { is_blue, open_game, point_to, shows, start_race }
+import ./rules/vector { Vector }
 
 with test_tabs
 
@@ -40,6 +42,32 @@ test "the game fits a phone, upright or on its side" {
   button = tab.bounding_box("Let go")
   expect button.y + button.height <= F64(height)
   expect tab.bounding_box(css("canvas")).height >= 380.0
+}
+
+test "the wall still shows on half of a phone's screen" {
+  tab = open_game()
+  tab.resize(412, 390)
+  tab.click("Start climbing")
+  expect tab.bounding_box(css("canvas")).width >= 200.0
+}
+
+// Whether the advice is over the player's tip, when that's at this point and the camera follows it.
+fn is_under_advice(tab: BrowserTab, tip: Vector) -> Bool {
+  canvas = tab.bounding_box(css("canvas"))
+  pixel = Camera.close_up(Vector { x: canvas.width, y: canvas.height }, tip).to_screen(tip)
+  BoundingBox {
+    x: canvas.x + pixel.x - 3.0,
+    y: canvas.y + pixel.y - 3.0,
+    width: 6.0,
+    height: 6.0,
+  }.overlaps(tab.bounding_box(css(".advice")))
+}
+
+test "the advice doesn't hide the seedling on a small phone that's on its side" {
+  tab = open_game()
+  tab.resize(667, 320)
+  tab.click("Start climbing")
+  expect not is_under_advice(tab, Vector { x: 140.0, y: 1160.0 })
 }
 
 test "nothing that someone does at random breaks the page" {
