@@ -70,6 +70,27 @@ test "the advice doesn't hide the seedling on a small phone that's on its side" 
   expect not is_under_advice(tab, Vector { x: 140.0, y: 1160.0 })
 }
 
+test "a window of any shape has room for the wall, and the advice never hides the player's tip" {
+  set_time_limit(180s)
+  height = each(300, 390, 519, 520, 640, 1100)
+  tab = open_game()
+  tab.click("Start climbing")
+
+  // This brings up advice that's as long as any.
+  tab.press("space")
+  wait(1s)
+  expect tab.has_text(css(".advice"), "Your sweep touches nothing")
+
+  for width in [320, 412, 559, 560, 667, 819, 820, 1280] {
+    tab.resize(width, height)
+    canvas = tab.bounding_box(css("canvas"))
+    expect canvas.width * canvas.height >= 0.3 * F64(width * height)
+    for y in 60..=1160 by 100 {
+      expect [40.0, 500.0].all(x => not is_under_advice(tab, Vector { x, y: F64(y) }))
+    }
+  }
+}
+
 test "nothing that someone does at random breaks the page" {
   set_time_limit(180s)
   open_game().run_random_steps(40)
