@@ -100,7 +100,7 @@ progress::-moz-progress-bar { background: var(--flower, var(--sun)) }
 .record { font-size: 0.85rem; color: var(--sage); text-align: center }
 
 /* On a narrow screen, the wall goes above the panel. */
-@media (width < 820px) and (orientation: portrait) {
+@media (width < 820px) and (orientation: portrait), (width < 560px) {
   .game { grid-template: minmax(0, 1fr) auto / minmax(0, 1fr) }
   .panel { max-height: 48dvh; gap: 10px; padding: 12px 14px }
   .panel h1 { font-size: 1.7rem }
@@ -116,4 +116,7 @@ progress::-moz-progress-bar { background: var(--flower, var(--sun)) }
   .growth { gap: 3px; padding: 0; background: none }
   .growth dl, .growth ~ .how { display: none }
   .actions button { padding-inline: 8px }
+
+  /* At the bottom it would hide the seedling. This is just below the sun patch's signpost. */
+  .advice { inset: 6% 6px auto; padding: 3px 10px; font-size: 0.75rem; line-height: 1.2 }
 }
