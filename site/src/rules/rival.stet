@@ -168,6 +168,15 @@ fn Mind.best_choice(self, anchor: Hold, tip: Vector) -> Choice? {
 
 // The score of the route that a sweep leads to, unless it catches nothing or makes no headway.
 fn Mind.merit(self, sweep: Sweep, anchor: Hold, tip: Vector) -> F64? {
+  // No catch of a new support or a top string goes unscored, nor a second catch that leads higher.
+  claim if sweep.forecast(anchor, tip, @race.trellis) is some(next) {
+    times = @race.vine(@species).shoot.catches.count(support => support == next.hold.support)
+    (result is not none)
+      == (times == 0
+        or next.end.y == courtyard.patch_level
+        or (times == 1 and next.end.y < anchor.at.y))
+  }
+
   forecast = try sweep.forecast(anchor, tip, @race.trellis)
   catches = @race.vine(@species).shoot.catches
   if headway.of_catch(forecast, anchor, catches) is :retreat | :third_catch { return none }
