@@ -1,5 +1,5 @@
 import test_tabs { css, role, wait }
-import ./playing { point_to, start_race }
+import ./playing { open_game, point_to, start_race, wait_for_results }
 
 with test_tabs
 
@@ -40,6 +40,25 @@ test "the standings are in order of height" {
   })
 
   expect heights == heights.sorted().reversed() and heights[0] > heights[3]
+}
+
+test "the standings hold steady while a rival twines along the top strings to the patch" {
+  set_time_limit(180s)
+  tab = open_game()
+  for _ in 1..8 { tab.click("Next wall") }
+  tab.click("Keen")
+  tab.click("Start climbing")
+  tab.key_down("up")
+  wait(63.75s)
+  for _ in 0..9 {
+    expect tab.texts(css(".standings b")) == ["Runner bean", "Bindweed", "You", "Black-eyed Susan"]
+    wait(250ms)
+  }
+
+  wait_for_results(tab)
+  expect tab.texts(css("tbody b"))
+    == ["1. Runner bean", "2. Bindweed", "3. Black-eyed Susan", "4. You"]
+  expect tab.texts(css("tbody td:nth-child(2)")) == ["49.3 s", "66.0 s", "73.7 s", "99% up"]
 }
 
 test "the top of the first cane is 9% of the way up" {

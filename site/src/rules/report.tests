@@ -1,5 +1,10 @@
+import ./race { staged }
+import ./rival { Skill }
 import ./shoot { Controls }
 import ./sweep { Sweep }
+import ./trellis
+import ./vector { Vector }
+import ./vine { vine_ending_at }
 
 const stay = Controls { sweep: Sweep { reach: 50, lean: 120 }, lets_go: true }
 
@@ -50,6 +55,71 @@ test "a vine that has arrived is all the way up, and has stopped earning" {
   expect (percent_climbed(race, player), income(race, player), place(race, player)) == (100, 0, 1)
   expect advice(race) == "You're in the sun patch!"
   expect finish(race, :bean) == "0% up" and place(race, :susan) == 4
+}
+
+// Runs a race on to this tick, or to its end, with the player holding ↑.
+fn hold_up_until(edit race: Race, tick: Int, skill: Skill) {
+  while race.tick < tick and not race.is_over() {
+    rivals = Species.all[1..].map(species => rival.controls(race, species, skill))
+    race.advance([Controls { sweep: Sweep { reach: 170 } }] + rivals)
+  }
+}
+
+test "a rival that twines along the top strings to the patch stays ahead of a player further off" {
+  set_time_limit(120s)
+  (wall, skill, from_tick, nearer, its_place, arrival) = each(
+    (8, Skill.keen, 3810, Species.bindweed, 2, "66.0 s"),
+    (66, Skill.ruthless, 3750, Species.susan, 3, "65.4 s"),
+  )
+
+  var race = Race(wall)
+  hold_up_until(edit race, from_tick, skill)
+  expect not race.has_arrived(nearer)
+  while not race.has_arrived(nearer) and not race.is_over() {
+    expect (place(race, nearer), place(race, player)) == (its_place, its_place + 1)
+    hold_up_until(edit race, race.tick + 1, skill)
+  }
+
+  expect finish(race, nearer) == arrival
+}
+
+type Point = (Int, Int)
+
+// A race in which the stems end at these points, in the order of the pots.
+fn race_with_ends(ends: [Point], tick: Int) -> Race {
+  vines = Species.all.map(species => {
+    (x, y) = ends[Int(species)]
+    vine_ending_at(species, Vector { x: F64(x), y: F64(y) })
+  })
+
+  staged(trellis.build(1), vines, tick)
+}
+
+// The other two vines are still in their pots.
+fn at_sunset(yours: Point, bindweeds: Point) -> Race {
+  race_with_ends([yours, (380, 1160), bindweeds, (860, 1160)], courtyard.sunset)
+}
+
+fn places_at_sunset(yours: Point, bindweeds: Point) -> (Int, Int) {
+  race = at_sunset(yours, bindweeds)
+  (place(race, player), place(race, :bindweed))
+}
+
+// The middle of the patch is at (370, 60).
+test places_at_sunset {
+  (880, 56), (560, 64)   => (2, 1)
+  (200, 64), (560, 56)   => (1, 2)
+  (880, 56), (520, 65)   => (2, 1)
+  (880, 56), (520, 66)   => (1, 2)
+  (880, 300), (370, 301) => (1, 2)
+  // A tie goes to the pot on the left at the top, and to the nearer vine below it.
+  (560, 64), (180, 56)   => (1, 2)
+  (880, 300), (370, 300) => (2, 1)
+}
+
+test "vines at the top are 99% up, however near the patch they are" {
+  race = at_sunset((880, 56), (560, 64))
+  expect finish(race, player) == "99% up" and finish(race, :bindweed) == "99% up"
 }
 
 expect time(2535) == "42.3 s"

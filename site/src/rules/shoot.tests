@@ -15,6 +15,11 @@ const small_trellis = [
   },
 ]
 
+// A shoot whose stem has somehow come to end here, for tests that need an exact place.
+pub fn shoot_ending_at(species: Species, stem_end: Vector) -> Shoot {
+  Shoot { ..Shoot(species, trellis.build(1)), stem_end }
+}
+
 // Returns how many units it took for the shoot to start doing something else.
 fn finish_activity(edit shoot: Shoot) -> Int {
   activity = shoot.activity

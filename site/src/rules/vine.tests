@@ -1,6 +1,12 @@
+import ./shoot { shoot_ending_at }
 import ./trellis
+import ./vector { Vector }
 
 const supports = trellis.build(1)
+
+pub fn vine_ending_at(species: Species, stem_end: Vector) -> Vine {
+  Vine { shoot: shoot_ending_at(species, stem_end), ledger: Ledger() }
+}
 
 fn spend_time(edit vine: Vine, ticks: Int, light: Int, controls: Controls = Controls {}) {
   for tick in 0..ticks { vine.advance(light, controls, supports, tick) }
