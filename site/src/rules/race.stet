@@ -149,9 +149,24 @@ pub fn Race.advance(edit self, controls: [Controls]) {
   }
 }
 
-// Whether one vine arrived before another, or is higher while neither has arrived.
+// The top strings are 60 down, and a vine that's up to 5 below them is at the top too.
+pub spec fn Race.is_racing_at_top(self, species: Species) -> Bool {
+  not @has_arrived(species) and @vine(species).shoot.stem_end.y <= 65.0
+}
+
+pub spec fn Race.distance_left(self, species: Species) -> F64 {
+  @vine(species).shoot.stem_end.distance_to(courtyard.patch(@tick))
+}
+
+// Whether one vine arrived before another. If neither has, it's whether the one is higher, or if
+// both are at the top, whether it's nearer the patch, or as near and from a pot further left.
 spec fn Race.is_ahead(self, one: Species, other: Species) -> Bool {
   if @arrivals.get(one) is some(tick) { return tick < (@arrivals.get(other) else Int.max_value()) }
+  if @is_racing_at_top(one) and @is_racing_at_top(other) {
+    return @distance_left(one) < @distance_left(other)
+      or (@distance_left(one) == @distance_left(other) and Int(one) < Int(other))
+  }
+
   not @has_arrived(other) and @vine(one).shoot.stem_end.y < @vine(other).shoot.stem_end.y
 }
 
@@ -159,7 +174,9 @@ spec fn Race.is_ahead(self, one: Species, other: Species) -> Bool {
 // near they are to the patch.
 pub fn Race.standings(self) -> List<Species> {
   claim is_permutation(result, Species.all)
-  claim every place in 1..result.size { not @is_ahead(result[place], result[place - 1]) }
+  claim every later in 0..result.size {
+    every earlier in 0..later { not @is_ahead(result[later], result[earlier]) }
+  }
 
   Species.all.sorted_by(species => {
     end = @vine(species).shoot.stem_end

@@ -7,9 +7,14 @@ import ./vector { Vector }
 const reach_up = Controls { sweep: Sweep { reach: 150 } }
 const curl_up = Controls { sweep: Sweep { reach: 50, lean: 120 }, lets_go: true }
 
-// A race that has somehow come to this, for tests that need to set the light.
-pub fn staged(supports: [Support], vines: [Vine], tick: Int) -> Race {
-  Race { trellis: supports, tick, vines, daylight: shine(vines, tick) }
+// A race that has somehow come to this, for tests that need to set the light or the standings.
+pub fn staged(
+  supports: [Support],
+  vines: [Vine],
+  tick: Int,
+  arrivals: Map<Species, Int> = Map(),
+) -> Race {
+  Race { trellis: supports, tick, vines, daylight: shine(vines, tick), arrivals }
 }
 
 test "a seedling's first tick of light buys its first unit" {

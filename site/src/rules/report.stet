@@ -78,6 +78,15 @@ pub fn place(race: Race, species: Species) -> Int {
   1 + (race.standings().find(species) else panic("every vine has a standing"))
 }
 
+// No vine at the top loses a place to one that has further to go.
+pub proof fn nearer_is_placed_first(race: Race, nearer: Species, further: Species) {
+  claim if race.is_racing_at_top(nearer)
+      and race.is_racing_at_top(further)
+      and race.distance_left(nearer) < race.distance_left(further) {
+    place(race, nearer) < place(race, further)
+  }
+}
+
 pub fn finish(race: Race, species: Species) -> Text {
   race.arrivals.get(species).map(time) else "{percent_climbed(race, species)}% up"
 }

@@ -86,13 +86,13 @@ test "a rival that twines along the top strings to the patch stays ahead of a pl
 type Point = (Int, Int)
 
 // A race in which the stems end at these points, in the order of the pots.
-fn race_with_ends(ends: [Point], tick: Int) -> Race {
+fn race_with_ends(ends: [Point], tick: Int, arrivals: Map<Species, Int> = Map()) -> Race {
   vines = Species.all.map(species => {
     (x, y) = ends[Int(species)]
     vine_ending_at(species, Vector { x: F64(x), y: F64(y) })
   })
 
-  staged(trellis.build(1), vines, tick)
+  staged(trellis.build(1), vines, tick, arrivals: arrivals)
 }
 
 // The other two vines are still in their pots.
@@ -120,6 +120,64 @@ test places_at_sunset {
 test "vines at the top are 99% up, however near the patch they are" {
   race = at_sunset((880, 56), (560, 64))
   expect finish(race, player) == "99% up" and finish(race, :bindweed) == "99% up"
+}
+
+type Second = Int where 2 <= it <= 80
+type Step = Int where -2 <= it <= 2
+type SecondsAgo = Int where 0 <= it <= 1
+
+table Level  | y: Int {
+  above      | 56
+  on_strings | 60
+  under      | 64
+  edge       | 65
+  past_edge  | 66
+  low        | 300
+}
+
+// A stem ends some steps to one side of the patch. There are few choices, so that ties are common.
+data Runner { steps: Step, level: Level, arrived: SecondsAgo? }
+
+fn Runner.right_of_patch(self) -> Int { 150 * @steps }
+fn Runner.squared_distance(self) -> Int { @right_of_patch().pow(2) + (@level.y - 60).pow(2) }
+
+// A plain model of the order, in whole numbers. `is_left` says whether the one's pot is further
+// left.
+fn is_listed_before(one: Runner, other: Runner, is_left: Bool) -> Bool {
+  if one.arrived != other.arrived { return (one.arrived else -1) > (other.arrived else -1) }
+  both_race_at_top = one.arrived is none and one.level.y <= 65 and other.level.y <= 65
+  if not both_race_at_top and one.level != other.level { return one.level.y < other.level.y }
+  if one.squared_distance() == other.squared_distance() { return is_left }
+  one.squared_distance() < other.squared_distance()
+}
+
+fn expect_model_order(runners: [Runner], second: Int) {
+  var arrivals = Map<Species, Int>()
+  for index, runner in runners {
+    if runner.arrived is some(ago) { arrivals[Species.all[index]] = 60 * (second - ago) }
+  }
+
+  ends = runners.map(runner => (690 - 4 * second + runner.right_of_patch(), runner.level.y))
+  race = race_with_ends(ends, 60 * second, arrivals: arrivals)
+  for index, runner in runners {
+    var listed_before = 0, placed_before = 0
+    for other_index, other in runners {
+      if not is_listed_before(other, runner, other_index < index) { continue }
+      listed_before += 1
+      if runner.arrived is none or runner.arrived != other.arrived { placed_before += 1 }
+    }
+
+    expect race.standings()[listed_before] == Species.all[index]
+    expect place(race, Species.all[index]) == 1 + placed_before
+  }
+}
+
+test "the standings and places are those of a plain model, wherever the vines are" (
+  runners: [Runner; 4],
+  second: Second,
+) {
+  expect_model_order(runners, second)
+  expect_model_order(runners.map(runner => Runner { ..runner, arrived: none }), second)
 }
 
 expect time(2535) == "42.3 s"
