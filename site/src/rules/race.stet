@@ -9,6 +9,9 @@ import ./support { Support }
 import ./trellis
 import ./vine { Vine, sprint_pace }
 
+// The top of the wall reaches down to here, which takes in the coils of a vine on the top strings.
+const foot_of_top = courtyard.patch_level + 5.0
+
 pub type Race {
   pub readonly trellis: List<Support>,
   pub readonly tick: Int = 0,
@@ -170,8 +173,8 @@ spec fn Race.is_ahead(self, one: Species, other: Species) -> Bool {
   not @has_arrived(other) and @vine(one).shoot.stem_end.y < @vine(other).shoot.stem_end.y
 }
 
-// The vines from first place to last. Those that haven't arrived go by height, and then by how
-// near they are to the patch.
+// The vines from first place to last. Those that haven't arrived go by height, then by how near
+// they are to the patch, and then by their pots. All those at the top count as equally high.
 pub fn Race.standings(self) -> List<Species> {
   claim is_permutation(result, Species.all)
   claim every later in 0..result.size {
@@ -181,6 +184,7 @@ pub fn Race.standings(self) -> List<Species> {
   Species.all.sorted_by(species => {
     end = @vine(species).shoot.stem_end
     arrival = @arrivals.get(species) else Int.max_value()
-    (arrival, end.y.ordered_bits(), end.distance_to(courtyard.patch(@tick)).ordered_bits())
+    level = if @has_arrived(species) { end.y } else { max(end.y, foot_of_top) }
+    (arrival, level.ordered_bits(), end.distance_to(courtyard.patch(@tick)).ordered_bits())
   })
 }
