@@ -59,6 +59,10 @@ test "the standings hold steady while a rival twines along the top strings to th
   expect tab.texts(css("tbody b"))
     == ["1. Runner bean", "2. Bindweed", "3. Black-eyed Susan", "4. You"]
   expect tab.texts(css("tbody td:nth-child(2)")) == ["49.3 s", "66.0 s", "73.7 s", "99% up"]
+
+  // The bindweed shades for 3 s more after it has arrived, which doesn't count.
+  shading = tab.texts(css("tbody td:nth-child(3)"))
+  expect (shading[1], shading[3]) == ("14 s", "43 s")
 }
 
 test "the top of the first cane is 9% of the way up" {

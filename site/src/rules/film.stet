@@ -56,10 +56,14 @@ pub fn Film.scene(self, frame: Int, race: Race) -> Scene {
   Scene { tick: sun.tick, trellis: race.trellis, daylight, figures }
 }
 
-// For how long this vine had at least one other in its shade.
+// For how long this vine had at least one other in its shade, before it arrived.
 pub fn Film.ticks_shading(self, species: Species) -> Int {
-  ticks_per_frame
-    * @frames.count(frame => frame.marks.any(mark => mark.condition == :shaded(species)))
+  ticks_per_frame * @frames.count(frame => frame.is_shading(species))
+}
+
+fn Frame.is_shading(self, species: Species) -> Bool {
+  @marks[Int(species)].pose.arrival is none
+    and @marks.any(mark => mark.condition == :shaded(species))
 }
 
 pub fn Film.ticks_shaded(self, species: Species) -> Int {

@@ -1,4 +1,6 @@
-import ./rival
+import ./rival { Skill }
+import ./shoot { Controls }
+import ./sweep { Sweep }
 
 fn advance(edit race: Race, edit film: Film) {
   race.advance(Species.all.map(species => rival.controls(race, species, :gentle)))
@@ -36,7 +38,9 @@ test "the times in shade agree with a count that's kept at every tick" {
       shaded[index] += 1
     }
 
-    for species in shaders { shading[Int(species)] += 1 }
+    for species in shaders {
+      if not race.has_arrived(species) { shading[Int(species)] += 1 }
+    }
   }
 
   // The film only sees every fourth tick, and the page shows whole seconds.
@@ -45,4 +49,30 @@ test "the times in shade agree with a count that's kept at every tick" {
     expect (film.ticks_shading(species) - shading[index]).abs() < 30
     expect (film.ticks_shaded(species) - shaded[index]).abs() < 30
   }
+}
+
+// Runs a race on until `is_done` or its end, with the player holding ↑.
+pub fn film_holding_up(edit race: Race, edit film: Film, skill: Skill, is_done: fn(Race) -> Bool) {
+  while not race.is_over() and not is_done(race) {
+    rivals = Species.all[1..].map(species => rival.controls(race, species, skill))
+    race.advance([Controls { sweep: Sweep { reach: 170 } }] + rivals)
+    film.watch(race)
+  }
+}
+
+test "a vine's Shading stops when it arrives, though the vine under it is still shaded" {
+  set_time_limit(120s)
+  var race = Race(8)
+  var film = Film(race)
+  film_holding_up(edit race, edit film, :keen, now => now.has_arrived(:bindweed))
+  (shading, arrived_at) = (film.ticks_shading(:bindweed), film.last_frame())
+  shaded = Species.all.sum(species => film.ticks_shaded(species))
+
+  film_holding_up(edit race, edit film, :keen, _ => false)
+  in_its_shade = film.frames[arrived_at..].count(frame => {
+    frame.marks.any(mark => mark.condition == :shaded(:bindweed))
+  })
+
+  expect in_its_shade > 30 and film.ticks_shading(:bindweed) == shading
+  expect Species.all.sum(species => film.ticks_shaded(species)) - shaded >= 4 * in_its_shade
 }
