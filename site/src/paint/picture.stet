@@ -69,7 +69,7 @@ pub fn Easel.paint(self, scene: Scene, camera: Camera) {
   supports.paint(@pen, scene.trellis)
   for figure in scene.figures {
     vines.paint_stem(@pen, figure, only_in_front: true)
-    wall.paint_pot(@pen, courtyard.pot(figure.plant.species))
+    wall.paint_pot(@pen, figure.plant.stem[0].at)
   }
 
   for figure in scene.figures { vines.paint_leaves(@pen, figure.plant, scene.daylight) }

@@ -1,5 +1,5 @@
 // The wall, and the day that passes over it. Time is counted in ticks from the start of a race.
-import ./species { Species }
+import ./pots { Pot }
 import ./vector { Vector }
 
 pub const width = 1000.0
@@ -9,6 +9,7 @@ pub const middle = Vector { x: width / 2.0, y: height / 2.0 }
 pub const ticks_per_second = 60
 pub const sunset = 80 * ticks_per_second
 
+pub const pot_level = height - 40.0
 pub const patch_level = 60.0
 pub const patch_half_width = 120.0
 pub const patch_half_height = 50.0
@@ -19,9 +20,7 @@ const sun_degrees_per_second = 0.7
 const patch_start = 690.0
 const patch_drift_per_second = 4.0
 
-pub fn pot(species: Species) -> Vector {
-  Vector { x: 140.0 + 240.0 * F64(Int(species)), y: height - 40.0 }
-}
+pub fn rim(pot: Pot) -> Vector { Vector { x: 140.0 + 240.0 * F64(Int(pot)), y: pot_level } }
 
 pub fn seconds(ticks: Int) -> F64 { F64(ticks) / F64(ticks_per_second) }
 

@@ -36,7 +36,7 @@ const side_cane = cane(200.0, 1160.0, 1060.0)
 
 // The headway of a vine's first catches, if it takes the best sweep from the end of each support.
 fn follow_best_sweeps(count: Int, trellis: [Support]) -> List<Headway> {
-  var shoot = Shoot(:glory, trellis), made = List<Headway>()
+  var shoot = Shoot(:glory, :left, trellis), made = List<Headway>()
   for _ in 0..count {
     while shoot.activity != :circling { shoot.grow_one_unit(trellis, 0) }
     sweep = best_sweep(shoot, trellis) else break

@@ -2,6 +2,7 @@
 import ./courtyard
 import ./daylight { Daylight, Sun, blade_of }
 import ./plant { ticks_to_bloom }
+import ./pots { Pot, Round, pot_of }
 import ./rays { Blade, harvest, meets, ray_count }
 import ./shoot { Controls, keeps_to_forecast }
 import ./species { Species }
@@ -14,6 +15,8 @@ const foot_of_top = courtyard.patch_level + 5.0
 
 pub type Race {
   pub readonly trellis: List<Support>,
+  // This decides who started from which pot.
+  pub readonly round: Round,
   pub readonly tick: Int = 0,
   // These are in the order of the species.
   pub readonly vines: List<Vine>,
@@ -48,12 +51,14 @@ spec fn is_some_leaf(blade: Blade, vines: [Vine], sun: Sun) -> Bool {
   }
 }
 
-pub fn Race.new(wall_number: Int) -> Race {
+pub fn Race.new(wall_number: Int, round: Round = 0) -> Race {
   claim every vine in result.vines { vine.ledger.light == 0 }
+  claim result.round == round
+  claim every vine in result.vines { vine.shoot.is_planted_in(pot_of(vine.species(), round)) }
 
   supports = trellis.build(wall_number)
-  vines = Species.all.map(species => Vine(species, supports))
-  Race { trellis: supports, vines, daylight: shine(vines, 0) }
+  vines = Species.all.map(species => Vine(species, pot_of(species, round), supports))
+  Race { trellis: supports, round, vines, daylight: shine(vines, 0) }
 }
 
 // Every leaf becomes one blade, and there are no others.
@@ -79,6 +84,8 @@ fn shine(vines: [Vine], tick: Int) -> Daylight {
 
 pub fn Race.vine(self, species: Species) -> read Vine { @vines[Int(species)] }
 
+pub fn Race.pot(self, species: Species) -> Pot { pot_of(species, @round) }
+
 pub fn Race.has_arrived(self, species: Species) -> Bool { @arrivals.has(species) }
 
 // The last vine to arrive is given time to flower.
@@ -91,7 +98,7 @@ pub fn Race.is_over(self) -> Bool {
 // leaves still cast shade.
 pub fn Race.advance(edit self, controls: [Controls]) {
   require controls.size == @vines.size
-  claim @tick == old @tick + 1 and identical(@trellis, old @trellis)
+  claim @tick == old @tick + 1 and identical(@trellis, old @trellis) and @round == old @round
 
   // A vine that's racing gains just the light of the rays that stopped at its own leaves.
   claim every index, before in old @vines {
@@ -167,7 +174,7 @@ spec fn Race.is_ahead(self, one: Species, other: Species) -> Bool {
   if @arrivals.get(one) is some(tick) { return tick < (@arrivals.get(other) else Int.max_value()) }
   if @is_racing_at_top(one) and @is_racing_at_top(other) {
     return @distance_left(one) < @distance_left(other)
-      or (@distance_left(one) == @distance_left(other) and Int(one) < Int(other))
+      or (@distance_left(one) == @distance_left(other) and Int(@pot(one)) < Int(@pot(other)))
   }
 
   not @has_arrived(other) and @vine(one).shoot.stem_end.y < @vine(other).shoot.stem_end.y
@@ -185,6 +192,7 @@ pub fn Race.standings(self) -> List<Species> {
     end = @vine(species).shoot.stem_end
     arrival = @arrivals.get(species) else Int.max_value()
     level = if @has_arrived(species) { end.y } else { max(end.y, foot_of_top) }
-    (arrival, level.ordered_bits(), end.distance_to(courtyard.patch(@tick)).ordered_bits())
+    distance = end.distance_to(courtyard.patch(@tick))
+    (arrival, level.ordered_bits(), distance.ordered_bits(), Int(@pot(species)))
   })
 }

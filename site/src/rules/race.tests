@@ -13,16 +13,34 @@ pub fn staged(
   vines: [Vine],
   tick: Int,
   arrivals: Map<Species, Int> = Map(),
+  round: Round = 0,
 ) -> Race {
-  Race { trellis: supports, tick, vines, daylight: shine(vines, tick), arrivals }
+  Race { trellis: supports, round, tick, vines, daylight: shine(vines, tick), arrivals }
+}
+
+test "each round plants the vines one pot further on, and leaves the trellis as it is" {
+  (round, across) = each(
+    (0, [140.0, 380.0, 620.0, 860.0]),
+    (1, [380.0, 620.0, 860.0, 140.0]),
+    (2, [620.0, 860.0, 140.0, 380.0]),
+    (3, [860.0, 140.0, 380.0, 620.0]),
+  )
+
+  race = Race(7, round: round)
+  expect race.trellis == Race(7).trellis
+  for index, vine in race.vines {
+    rim = Vector { x: across[index], y: 1160.0 }
+    expect vine.shoot.plant.stem[0].at == rim and vine.shoot.tip == rim
+    expect race.trellis[vine.shoot.hold.support].foot == rim
+  }
 }
 
 test "a seedling's first tick of light buys its first unit" {
-  var race = Race(1)
+  var race = Race(1, round: each(0..4))
   race.advance([reach_up; 4])
   for vine in race.vines {
     expect light_per_unit <= vine.ledger.light < 2 * light_per_unit
-    expect vine.shoot.tip.distance_to(courtyard.pot(vine.species())).is_near(0.26, 0.001)
+    expect vine.shoot.tip.distance_to(courtyard.rim(race.pot(vine.species()))).is_near(0.26, 0.001)
   }
 }
 

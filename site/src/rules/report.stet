@@ -28,7 +28,7 @@ pub fn Condition.label(self) -> Text {
 // How far a vine is from its pot to the level of the sun patch. It's only 100 once it has arrived.
 pub fn percent_climbed(race: Race, species: Species) -> Int {
   if race.has_arrived(species) { return 100 }
-  ground = courtyard.pot(species).y
+  ground = courtyard.pot_level
   share = (ground - race.vine(species).shoot.stem_end.y) / (ground - courtyard.patch_level)
   (100.0 * share).to_int_clamped(low: 0, high: 99)
 }

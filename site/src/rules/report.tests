@@ -1,3 +1,4 @@
+import ./pots { Round }
 import ./race { staged }
 import ./rival { Skill }
 import ./shoot { Controls }
@@ -85,14 +86,19 @@ test "a rival that twines along the top strings to the patch stays ahead of a pl
 
 type Point = (Int, Int)
 
-// A race in which the stems end at these points, in the order of the pots.
-fn race_with_ends(ends: [Point], tick: Int, arrivals: Map<Species, Int> = Map()) -> Race {
+// A race in which the stems end at these points, in the order of the species.
+pub fn race_with_ends(
+  ends: [Point],
+  tick: Int,
+  arrivals: Map<Species, Int> = Map(),
+  round: Round = 0,
+) -> Race {
   vines = Species.all.map(species => {
     (x, y) = ends[Int(species)]
     vine_ending_at(species, Vector { x: F64(x), y: F64(y) })
   })
 
-  staged(trellis.build(1), vines, tick, arrivals: arrivals)
+  staged(trellis.build(1), vines, tick, arrivals: arrivals, round: round)
 }
 
 // The other two vines are still in their pots.
@@ -115,6 +121,20 @@ test places_at_sunset {
   // A tie goes to the pot on the left at the top, and to the nearer vine below it.
   (560, 64), (180, 56)   => (1, 2)
   (880, 300), (370, 300) => (2, 1)
+}
+
+// Your stem ends just as far from the patch as Black-eyed Susan's.
+fn tied_places(round: Round) -> (Int, Int) {
+  ends = [(560, 64), (380, 900), (620, 800), (180, 56)]
+  race = race_with_ends(ends, courtyard.sunset, round: round)
+  (place(race, player), place(race, :susan))
+}
+
+test tied_places {
+  0 => (1, 2)
+  1 => (2, 1)
+  2 => (2, 1)
+  3 => (2, 1)
 }
 
 test "vines at the top are 99% up, however near the patch they are" {
@@ -151,18 +171,22 @@ fn is_listed_before(one: Runner, other: Runner, is_left: Bool) -> Bool {
   one.squared_distance() < other.squared_distance()
 }
 
-fn expect_model_order(runners: [Runner], second: Int) {
+// The pots of the four species in each round, counted from the left.
+const pot_numbers = [[1, 2, 3, 4], [2, 3, 4, 1], [3, 4, 1, 2], [4, 1, 2, 3]]
+
+fn expect_model_order(runners: [Runner], second: Int, round: Round) {
   var arrivals = Map<Species, Int>()
   for index, runner in runners {
     if runner.arrived is some(ago) { arrivals[Species.all[index]] = 60 * (second - ago) }
   }
 
   ends = runners.map(runner => (690 - 4 * second + runner.right_of_patch(), runner.level.y))
-  race = race_with_ends(ends, 60 * second, arrivals: arrivals)
+  race = race_with_ends(ends, 60 * second, arrivals: arrivals, round: round)
   for index, runner in runners {
     var listed_before = 0, placed_before = 0
     for other_index, other in runners {
-      if not is_listed_before(other, runner, other_index < index) { continue }
+      is_left = pot_numbers[round][other_index] < pot_numbers[round][index]
+      if not is_listed_before(other, runner, is_left) { continue }
       listed_before += 1
       if runner.arrived is none or runner.arrived != other.arrived { placed_before += 1 }
     }
@@ -176,8 +200,10 @@ test "the standings and places are those of a plain model, wherever the vines ar
   runners: [Runner; 4],
   second: Second,
 ) {
-  expect_model_order(runners, second)
-  expect_model_order(runners.map(runner => Runner { ..runner, arrived: none }), second)
+  for round in 0..4 {
+    expect_model_order(runners, second, round)
+    expect_model_order(runners.map(runner => Runner { ..runner, arrived: none }), second, round)
+  }
 }
 
 expect time(2535) == "42.3 s"

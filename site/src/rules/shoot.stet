@@ -2,6 +2,7 @@
 // across the gap, twines to the support's end, and then circles again.
 import ./courtyard
 import ./plant { Node, Plant, has_grown_from }
+import ./pots { Pot }
 import ./species { Species }
 import ./support { Support }
 import ./sweep { Forecast, Hold, Sweep, is_in_reach, touched }
@@ -31,13 +32,20 @@ pub type Shoot {
 }
 
 // A seedling starts at the foot of the cane in its pot.
-pub fn Shoot.new(species: Species, trellis: [Support]) -> Shoot {
+pub fn Shoot.new(species: Species, pot: Pot, trellis: [Support]) -> Shoot {
   claim result.units_grown == 0 and result.plant.species == species
+  claim result.is_planted_in(pot)
 
-  root = courtyard.pot(species)
-  hold = Hold { support: Int(species), at: root }
+  root = courtyard.rim(pot)
+  hold = Hold { support: Int(pot), at: root }
   goal = trellis[hold.support].top
   Shoot { plant: Plant(species, root), hold, goal, stem_end: root, tip: root }
+}
+
+pub spec fn Shoot.is_planted_in(self, pot: Pot) -> Bool {
+  @hold.support == Int(pot)
+    and identical(@hold.at, courtyard.rim(pot))
+    and identical(@stem_end, courtyard.rim(pot))
 }
 
 // This is all the say that anyone has over a vine, whether it's the player's or a rival.

@@ -17,7 +17,7 @@ const small_trellis = [
 
 // A shoot whose stem has somehow come to end here, for tests that need an exact place.
 pub fn shoot_ending_at(species: Species, stem_end: Vector) -> Shoot {
-  Shoot { ..Shoot(species, trellis.build(1)), stem_end }
+  Shoot { ..Shoot(species, :left, trellis.build(1)), stem_end }
 }
 
 // Returns how many units it took for the shoot to start doing something else.
@@ -32,7 +32,7 @@ fn finish_activity(edit shoot: Shoot) -> Int {
 }
 
 test "a shoot climbs its cane, catches what was forecast, crosses to it and twines along it" {
-  var shoot = Shoot(:glory, small_trellis)
+  var shoot = Shoot(:glory, :left, small_trellis)
   sweep = Sweep { reach: 130, lean: -10 }
   shoot.steer(Controls { sweep })
   expect finish_activity(edit shoot) is 200 | 201
@@ -49,14 +49,14 @@ test "a shoot climbs its cane, catches what was forecast, crosses to it and twin
 }
 
 test "a sweep that's too narrow circles for ever, and opens no leaves" {
-  var shoot = Shoot(:glory, small_trellis)
+  var shoot = Shoot(:glory, :left, small_trellis)
   _ = finish_activity(edit shoot)
   before = shoot.plant
   expect finish_activity(edit shoot) == 5000 and shoot.plant == before
 }
 
 test "letting go starts a sweep from partway up" {
-  var shoot = Shoot(:glory, small_trellis)
+  var shoot = Shoot(:glory, :left, small_trellis)
   for _ in 0..100 { shoot.grow_one_unit(small_trellis, 0) }
   shoot.steer(Controls { lets_go: true })
   expect finish_activity(edit shoot) == 1
@@ -64,7 +64,7 @@ test "letting go starts a sweep from partway up" {
 }
 
 test "letting go in the middle of a coil makes no stem" {
-  var shoot = Shoot(:glory, small_trellis)
+  var shoot = Shoot(:glory, :left, small_trellis)
   for _ in 0..20 { shoot.grow_one_unit(small_trellis, 0) }
   before = copy shoot
   shoot.steer(Controls { lets_go: true })
@@ -73,7 +73,7 @@ test "letting go in the middle of a coil makes no stem" {
 }
 
 test "letting go doesn't get a shoot across a gap for nothing" {
-  var shoot = Shoot(:glory, small_trellis)
+  var shoot = Shoot(:glory, :left, small_trellis)
   shoot.steer(Controls { sweep: Sweep { reach: 130 } })
   for _ in 0..2 { _ = finish_activity(edit shoot) }
   shoot.steer(Controls { lets_go: true })
@@ -87,9 +87,9 @@ type Wall = Int where 1 <= it <= 99
 data Move { controls: Controls, units: u8 }
 
 // Grows a shoot by these moves, and shows `check` how it stood before and after each unit.
-fn wander(wall: Wall, species: Species, moves: [Move], check: fn(Shoot, Shoot, [Support])) {
+fn wander(wall: Wall, pot: Pot, moves: [Move], check: fn(Shoot, Shoot, [Support])) {
   supports = trellis.build(wall)
-  var shoot = Shoot(species, supports)
+  var shoot = Shoot(:glory, pot, supports)
   for move in moves {
     shoot.steer(move.controls)
     for _ in 0..=3 * Int(move.units) {
@@ -101,19 +101,15 @@ fn wander(wall: Wall, species: Species, moves: [Move], check: fn(Shoot, Shoot, [
 }
 
 // The best that a unit can do is 0.5 along a string and 0.48 across it, as the stem coils.
-test "no unit makes more than 0.7 of stem" (wall: Wall, species: Species, moves: [Move; 24]) {
-  wander(wall, species, moves, (before, after, _) => {
+test "no unit makes more than 0.7 of stem" (wall: Wall, pot: Pot, moves: [Move; 24]) {
+  wander(wall, pot, moves, (before, after, _) => {
     expect before.stem_end.distance_to(after.stem_end) <= 0.7
   })
 }
 
 // A circling tip goes 3.2, and then settles on anything that's within 3 of it.
-test "no unit moves a tip further than its stride" (
-  wall: Wall,
-  species: Species,
-  moves: [Move; 24],
-) {
-  wander(wall, species, moves, (before, after, supports) => {
+test "no unit moves a tip further than its stride" (wall: Wall, pot: Pot, moves: [Move; 24]) {
+  wander(wall, pot, moves, (before, after, supports) => {
     stride = match before.activity {
       :circling => if after.activity == :circling { 3.2 } else { 6.2 }
       :crossing => 0.0
@@ -127,11 +123,11 @@ test "no unit moves a tip further than its stride" (
 // This looks at every support on the wall, where the game only looks at those that are near.
 test "a tip catches whatever it touches, and nothing else" (
   wall: Wall,
-  species: Species,
+  pot: Pot,
   moves: [Move; 24],
 ) {
   set_time_limit(120s)
-  wander(wall, species, moves, (before, after, supports) => {
+  wander(wall, pot, moves, (before, after, supports) => {
     if before.activity != :circling { return }
     tip = before.sweep.circle(before.hold.at).carry(before.tip)
     touching = supports.find_where(support => {
@@ -172,12 +168,12 @@ fn expect_true_forecast(shoot: Shoot, sweep: Sweep, supports: [Support]) {
 
 test "a tip catches just what was forecast, wherever it is" (
   wall: Wall,
-  species: Species,
+  pot: Pot,
   moves: [(Move, Sweep); 24],
 ) {
   set_time_limit(120s)
   supports = trellis.build(wall)
-  var shoot = Shoot(species, supports)
+  var shoot = Shoot(:glory, pot, supports)
   for (move, sweep) in moves {
     shoot.steer(move.controls)
     for _ in 0..=3 * Int(move.units) { shoot.grow_one_unit(supports, 0) }
@@ -189,7 +185,7 @@ test "a tip catches just what was forecast, all the way up every wall" {
   set_time_limit(120s)
   wall = each(1..=99)
   supports = trellis.build(wall)
-  var shoot = Shoot(Species.all[wall % 4], supports), rng = random.new(wall)
+  var shoot = Shoot(:glory, Pot.all[wall % 4], supports), rng = random.new(wall)
   for _ in 0..150 {
     sweep = Sweep.nearest(rng.between(50, 170), rng.between(-120, 120))
     expect_true_forecast(shoot, sweep, supports)

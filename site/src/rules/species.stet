@@ -1,4 +1,4 @@
-// The four climbers, in the order of their pots from left to right.
+// The four climbers, in the order of their pots in a single race, from left to right.
 pub table Species | label: Str {
   glory           | "Morning glory"
   bean            | "Runner bean"
@@ -6,5 +6,4 @@ pub table Species | label: Str {
   susan           | "Black-eyed Susan"
 }
 
-// The player's pot is nearest the morning sun, and furthest from it all afternoon.
 pub const player = Species.glory

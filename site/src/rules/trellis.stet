@@ -1,7 +1,7 @@
 // Lays out a numbered wall's canes and strings. Its right half mirrors its left.
 import random
 import ./courtyard
-import ./species { Species }
+import ./pots { Pot }
 import ./support { Kind, Support }
 import ./vector { Vector }
 
@@ -31,17 +31,17 @@ const patterns: List<List<Piece>> = [
   [string((-100, 18), (100, 18)), cane((-45, 0), (-20, 100))],
 ]
 
-// The first supports are the canes that stand in the pots, in the order of the species.
+// The first supports are the canes that stand in the pots, from left to right.
 pub fn build(wall_number: Int) -> List<Support> {
   var rng = random.new(wall_number)
   var left_half = List<Support>()
-  for species in Species.all[..2] { left_half.append(column(courtyard.pot(species).x, edit rng)) }
+  for pot in Pot.all[..2] { left_half.append(column(courtyard.rim(pot).x, edit rng)) }
 
-  Species.all.map(species => first_cane(species)) + left_half + left_half.map(mirrored)
+  Pot.all.map(pot => first_cane(pot)) + left_half + left_half.map(mirrored)
 }
 
-fn first_cane(species: Species) -> Support {
-  foot = courtyard.pot(species)
+fn first_cane(pot: Pot) -> Support {
+  foot = courtyard.rim(pot)
   Support { kind: :cane, foot, top: foot - Vector { y: first_cane_height } }
 }
 

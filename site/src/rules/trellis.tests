@@ -12,5 +12,5 @@ test "every support is on the wall, and the right way up" (wall_number: Int) {
 }
 
 test "each pot has its own cane" {
-  for species in Species.all { expect build(1)[Int(species)].foot == courtyard.pot(species) }
+  for pot in Pot.all { expect build(1)[Int(pot)].foot == courtyard.rim(pot) }
 }

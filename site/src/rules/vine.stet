@@ -1,6 +1,7 @@
 // A shoot and the ledger that pays for it. No other file can change either.
 import ./ledger { Ledger, light_per_unit }
 import ./plant { has_grown_from }
+import ./pots { Pot }
 import ./shoot { Activity, Controls, Shoot, has_same_shape, keeps_to_forecast }
 import ./species { Species }
 import ./support { Support }
@@ -19,10 +20,10 @@ pub type Vine { pub readonly shoot: Shoot, pub readonly ledger: Ledger }
   claim @shoot.units_grown == @ledger.spent
   claim @shoot.units_grown * light_per_unit <= @ledger.light
 
-pub fn Vine.new(species: Species, trellis: [Support]) -> Vine {
-  claim result.ledger.light == 0 and result.species() == species
+pub fn Vine.new(species: Species, pot: Pot, trellis: [Support]) -> Vine {
+  claim result.ledger.light == 0 and result.species() == species and result.shoot.is_planted_in(pot)
 
-  Vine { shoot: Shoot(species, trellis), ledger: Ledger() }
+  Vine { shoot: Shoot(species, pot, trellis), ledger: Ledger() }
 }
 
 pub fn Vine.species(self) -> Species { @shoot.plant.species }
