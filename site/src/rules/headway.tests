@@ -1,4 +1,5 @@
 import ./courtyard
+import ./pots { Round }
 import ./race { Race }
 import ./referee { Referee }
 import ./report
@@ -109,8 +110,13 @@ fn expect_headway(diaries: [Diary]) {
 
 // Runs a race to its end, with `steer` as the player. The diaries are in the order of the species.
 // A referee checks each tick too, since it would take minutes to run all these races again.
-fn watch(wall: Int, skill: Skill, steer: fn(Race) -> Controls) -> (Race, List<Diary>) {
-  var race = Race(wall)
+fn watch(
+  wall: Int,
+  skill: Skill,
+  steer: fn(Race) -> Controls,
+  round: Round = 0,
+) -> (Race, List<Diary>) {
+  var race = Race(wall, round: round)
   var diaries = race.vines.map(vine => Diary(vine.shoot))
   var referee = Referee(race)
   while not race.is_over() {
@@ -148,6 +154,27 @@ test "rivals make headway on every wall, at every grade" {
   expect_headway(diaries[1..])
 }
 
+// Each of a season's later rounds has a test of its own, so that they run side by side.
+fn expect_headway_in(round: Round, wall: Int, skill: Skill) {
+  (_, diaries) = watch(wall, skill, _ => holding_up, round: round)
+  expect_headway(diaries[1..])
+}
+
+test "rivals make headway on every wall, at every grade, from the pots of race 2" {
+  set_time_limit(15m)
+  expect_headway_in(1, each(1..=99), each(Skill.gentle, Skill.keen, Skill.ruthless))
+}
+
+test "rivals make headway on every wall, at every grade, from the pots of race 3" {
+  set_time_limit(15m)
+  expect_headway_in(2, each(1..=99), each(Skill.gentle, Skill.keen, Skill.ruthless))
+}
+
+test "rivals make headway on every wall, at every grade, from the pots of race 4" {
+  set_time_limit(15m)
+  expect_headway_in(3, each(1..=99), each(Skill.gentle, Skill.keen, Skill.ruthless))
+}
+
 test "all four vines make headway on the first screen, where they race by themselves" {
   set_time_limit(5m)
   (_, diaries) = watch(each(1..=99), :keen, race => rival.controls(race, :glory, :keen))
@@ -156,12 +183,17 @@ test "all four vines make headway on the first screen, where they race by themse
 
 type Wall = Int where 1 <= it <= 99
 
-test "rivals make headway however the player weaves" (wall: Wall, skill: Skill, leans: [Lean; 16]) {
+test "rivals make headway however the player weaves" (
+  wall: Wall,
+  skill: Skill,
+  round: Round,
+  leans: [Lean; 16],
+) {
   set_time_limit(5m)
   (_, diaries) = watch(wall, skill, race => {
     // Half of any lean still points upward, so that the player gets high enough to cast shade.
     Controls { sweep: Sweep.nearest(170, leans[race.tick * 16 / courtyard.sunset] / 2) }
-  })
+  }, round: round)
 
   expect_headway(diaries[1..])
 }
