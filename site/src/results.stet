@@ -2,7 +2,6 @@
 import fields
 import extra/data_table { column }
 import ./game
-import ./rules/courtyard
 import ./rules/report
 import ./rules/species { Species, player }
 import ./saved { BestTime }
@@ -16,12 +15,10 @@ fn row_for(species: Species) -> Row {
     place: report.place(game.race, species),
     species,
     finish: report.finish(game.race, species),
-    shading: whole_seconds(game.film.ticks_shading(species)),
-    shaded: whole_seconds(game.film.ticks_shaded(species)),
+    shading: "{report.whole_seconds(game.film.ticks_shading(species))} s",
+    shaded: "{report.whole_seconds(game.film.ticks_shaded(species))} s",
   }
 }
-
-fn whole_seconds(ticks: Int) -> Text { "{courtyard.seconds(ticks).to_fixed(0)} s" }
 
 pub view Results() {
   live ledger = game.race.vine(player).ledger

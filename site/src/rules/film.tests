@@ -76,3 +76,15 @@ test "a vine's Shading stops when it arrives, though the vine under it is still 
   expect in_its_shade > 30 and film.ticks_shading(:bindweed) == shading
   expect Species.all.sum(species => film.ticks_shaded(species)) - shaded >= 4 * in_its_shade
 }
+
+// A film in which the vines have somehow shaded for these ticks, in the order of the species.
+pub fn film_of_shading(ticks: [Int]) -> Film {
+  var frames = List<Frame>()
+  for index, species in Species.all {
+    var frame = Frame(Race(1))
+    frame.marks[(index + 1) % 4].condition = :shaded(species)
+    frames.append(List.filled(ticks[index] / 4, frame))
+  }
+
+  Film { frames }
+}

@@ -45,6 +45,9 @@ pub fn seconds_of_daylight(race: Race) -> Int {
 
 pub fn time(ticks: Int) -> Text { "{courtyard.seconds(ticks).to_fixed(1)} s" }
 
+// To the nearest second. The bonus for Shading goes by these, just as they're shown.
+pub fn whole_seconds(ticks: Int) -> Int { (ticks + ticks_per_second / 2) / ticks_per_second }
+
 // The one thing that the player most needs to hear.
 pub fn advice(race: Race) -> Text {
   shoot = race.vine(player).shoot
