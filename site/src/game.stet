@@ -7,6 +7,7 @@ import ./rules/report
 import ./rules/rival { Skill }
 import ./rules/shoot { Controls }
 import ./rules/species { Species, player }
+import ./rules/trellis
 import ./saved
 import ./sound
 import ./steering
@@ -34,9 +35,9 @@ pub fn choose_skill(skill: Skill) {
   saved.remember_contest(@contest)
 }
 
-// Moves along by this many walls. The first comes again after the last.
+// Moves along by this many walls.
 pub fn change_wall(step: Int) {
-  @contest.wall = (@contest.wall - 1 + step).floor_mod(saved.wall_count) + 1
+  @contest.wall = trellis.wall_after(@contest.wall, step)
   saved.remember_contest(@contest)
   begin(:welcome)
 }

@@ -4,9 +4,7 @@ import storage
 import ./rules/records { Record }
 import ./rules/report
 import ./rules/rival { Skill }
-
-pub const wall_count = 99
-pub type WallNumber = Int where 1 <= it <= wall_count
+import ./rules/trellis { WallNumber }
 
 // The wall to race on, and the rivals to race against.
 pub data Contest { wall: WallNumber = 1, skill: Skill = :gentle }

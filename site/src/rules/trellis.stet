@@ -5,6 +5,14 @@ import ./pots { Pot }
 import ./support { Kind, Support }
 import ./vector { Vector }
 
+const wall_count = 99
+pub type WallNumber = Int where 1 <= it <= wall_count
+
+// The first wall comes again after the last.
+pub fn wall_after(wall: WallNumber, steps: Int) -> WallNumber {
+  (wall - 1 + steps).floor_mod(wall_count) + 1
+}
+
 const first_cane_height = 100.0
 const first_row = 1018.0
 const row_count = 7
