@@ -1,0 +1,70 @@
+// The one unfinished season that's kept. Any tab may write in it, with news that's out of date.
+import json { Json }
+import ./points { Card }
+import ./season { Season }
+import ./species { Species }
+
+pub type Scorebook { pub readonly season: Season? = none }
+  claim if @season is some(kept) { not kept.is_over() }
+
+pub Scorebook is Json
+
+pub fn Scorebook.new() -> Scorebook { Scorebook {} }
+
+// Returns the season to play, which is the one that's kept if another tab has just started one.
+pub fn Scorebook.start(edit self, fresh: Season) -> Season {
+  require fresh.cards.is_empty()
+  claim result == (old @season else fresh) and @season == result
+
+  playing = @season else fresh
+  @season = playing
+  playing
+}
+
+// The season with this id as it stands now, unless it's over or has been abandoned.
+pub fn Scorebook.find(self, id: Str) -> Season? {
+  if @season is some(kept) and kept.id == id { kept } else { none }
+}
+
+pub fn Scorebook.abandon(edit self, id: Str) {
+  claim if (old @season)?.id == id { @season is none } else { identical(self, old self) }
+
+  if @find(id) is not none { @season = none }
+}
+
+// `raced` is the season as it stood before this race. Returns it with the race scored, or none if
+// the race doesn't count.
+pub fn Scorebook.score(edit self, raced: Season, card: Card) -> Season? {
+  // A race counts just if it's the one that the kept season is waiting at.
+  claim (result is not none)
+    == (old @season is some(kept) and kept.id == raced.id and kept.cards.size == raced.cards.size)
+  claim if result is none { identical(self, old self) }
+
+  // Then it adds its own points and no others, and the season is kept unless that was its last
+  // race.
+  claim if result is some(after) and old @season is some(before) {
+    after.cards == before.cards + [card]
+      and (after.id, after.first_wall, after.skill) == (before.id, before.first_wall, before.skill)
+      and (if after.cards.size == 4 { @season is none } else { @season == after })
+      and every species: Species {
+        after.total(species) == before.total(species) + card[Int(species)].points()
+      }
+  }
+
+  var kept = try @find(raced.id)
+  if kept.cards.size != raced.cards.size { return none }
+  kept.add(card)
+  @season = if kept.is_over() { none } else { kept }
+  kept
+}
+
+spec fn counts_again(book: Scorebook, raced: Season, first: Card, second: Card) -> Bool {
+  var written = book
+  _ = written.score(raced, first)
+  written.score(raced, second) is not none
+}
+
+// Of two tabs that finish the same race, the second changes nothing.
+pub proof fn counts_once(book: Scorebook, raced: Season, first: Card, second: Card) {
+  claim not counts_again(book, raced, first, second)
+}
