@@ -51,7 +51,7 @@ button.large { min-height: 48px; font-size: 1.1rem }
 
 .how kbd { color: var(--cream); background: #ffffff20 }
 
-dialog.paused { color: var(--cream); background: var(--hedge) }
+dialog.paused, dialog.confirm { color: var(--cream); background: var(--hedge) }
 
 .advice {
   position: absolute;
@@ -80,12 +80,12 @@ progress::-moz-progress-bar { background: var(--flower, var(--sun)) }
 .standings .shaded span { padding: 0 8px; border-radius: 10px; color: #fff; background: #57479c }
 .standings progress { grid-column: 1 / -1 }
 
-.growth, .time-lapse { display: grid; gap: 8px; padding: 12px 14px; border-radius: 12px; background: #ffffff0e }
+.growth, .time-lapse, .season-offer { display: grid; gap: 8px; padding: 12px 14px; border-radius: 12px; background: #ffffff0e }
 .growth dl { display: grid; grid-template-columns: repeat(3, 1fr); margin: 0 }
 .growth dt { font-size: 0.85rem; color: var(--sage) }
 .growth dd { margin: 0; font-size: 1.15rem; font-variant-numeric: tabular-nums }
 
-.panel h1:focus { outline: none }
+.panel h1:focus, .season-offer:focus { outline: none }
 .phase-finished h1 { font-size: 2rem }
 
 .placings { --border: #ffffff1c }
@@ -99,10 +99,29 @@ progress::-moz-progress-bar { background: var(--flower, var(--sun)) }
 
 .record { font-size: 0.85rem; color: var(--sage); text-align: center }
 
+.line-up { display: grid; grid-template-columns: repeat(4, 1fr); gap: 6px; padding: 0; list-style: none }
+.line-up li {
+  display: grid;
+  place-content: start center;
+  justify-items: center;
+  gap: 2px;
+  margin: 0;
+  padding: 8px 2px;
+  border-radius: 10px;
+  font-size: 0.8rem;
+  line-height: 1.2;
+  text-align: center;
+  color: var(--flower);
+  background: #ffffff0e;
+}
+.line-up svg { width: 24px; height: 24px }
+.line-up .glory { color: #fff; background: #2563ff }
+
 /* On a narrow screen, the wall goes above the panel. */
 @media (width < 820px) and (orientation: portrait), (width < 560px) {
   .game { grid-template: minmax(0, 1fr) auto / minmax(0, 1fr) }
   .panel { max-height: 48dvh; gap: 10px; padding: 12px 14px }
+  .phase-welcome .panel { max-height: 64dvh }
   .panel h1 { font-size: 1.7rem }
   .placings :is(th, td) { height: auto; padding-block: 3px }
   .phase-finished .summary { order: 1 }

@@ -1,11 +1,17 @@
 // A race between four climbing vines. This file lays out the page, and hears its keys.
+import widgets/dialog
 import widgets/shortcuts { Command }
 import ./game
 import ./racing { Advice, Racing }
 import ./results { Results }
+import ./saved
+import ./seasons { LineUp }
 import ./stage { Stage }
 import ./steering
 import ./welcome { Welcome }
+
+// The player is always asked before a season is thrown away.
+claim before saved.abandon_season(_) { dialog.confirm returned true }
 
 type Shortcut = let_go | zoom | pause
 
@@ -49,9 +55,11 @@ view Page() {
     <aside class="panel">
       match game.phase {
         :welcome => <Welcome/>
+        :ready => if game.season is some(season) { <LineUp season={season}/> }
         :racing | :paused => <Racing/>
         :finished => <Results/>
       }
     </aside>
+    <dialog.ConfirmDialog/>
   </main>
 }

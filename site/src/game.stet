@@ -1,10 +1,12 @@
 // The race that's on the wall, and the passing of its time.
+import page
 import ./rules/courtyard { ticks_per_second }
 import ./rules/film { Film }
 import ./rules/race { Race }
 import ./rules/records { Record }
 import ./rules/report
 import ./rules/rival { Skill }
+import ./rules/season { Season }
 import ./rules/shoot { Controls }
 import ./rules/species { Species, player }
 import ./rules/trellis
@@ -16,18 +18,24 @@ import ./steering
 const opening_rush = 38 * ticks_per_second
 const most_ticks_per_frame = 60.0
 
-pub type Phase = welcome | racing | paused | finished
+// A season's race is `ready` while it waits for the player to start it.
+pub type Phase = welcome | ready | racing | paused | finished
 
 pub var phase = Phase.welcome
 
 // This is read just once, so that a choice in another tab can't change a race that's under way.
 pub var contest = saved.last_contest
+
+// If the race on the wall is a season's, this is that season as it stood before the race.
+pub var season: Season? = none
 pub var race = Race(@contest.wall)
 pub var film = Film(@race)
 
 // A frame is seldom a whole number of ticks, so the rest is carried over.
 var ticks_due = 0.0
 
+pub live wall = @season?.wall() else @contest.wall
+live rivals = @season?.skill else @contest.skill
 pub live is_steering = @phase is :racing | :paused and not @race.has_arrived(player)
 
 pub fn choose_skill(skill: Skill) {
@@ -39,7 +47,7 @@ pub fn choose_skill(skill: Skill) {
 pub fn change_wall(step: Int) {
   @contest.wall = trellis.wall_after(@contest.wall, step)
   saved.remember_contest(@contest)
-  begin(:welcome)
+  leave()
 }
 
 pub fn start() {
@@ -47,10 +55,28 @@ pub fn start() {
   sound.play_start()
 }
 
-pub fn leave() { begin(:welcome) }
+pub fn start_again() {
+  if @season is some(season) { continue_season(copy season.id) } else { start() }
+}
+
+pub fn leave() {
+  @season = none
+  begin(:welcome)
+}
+
+pub fn start_season() {
+  @season = saved.start_season(Season(page.uuid(), @contest.wall, @contest.skill))
+  begin(:ready)
+}
+
+// Another tab may have moved the season on, or ended it.
+pub fn continue_season(id: Str) {
+  @season = saved.find_season(id)
+  begin(if @season is none { :welcome } else { :ready })
+}
 
 fn begin(next: Phase) {
-  @race = Race(@contest.wall)
+  @race = @season?.next_race() else Race(@contest.wall)
   @film = Film(@race)
   @ticks_due = 0.0
   @phase = next
@@ -81,7 +107,7 @@ fn speed() -> F64 {
   match @phase {
     :welcome => if @race.tick < opening_rush { 20.0 } else { 1.0 }
     :racing => if @is_steering { 1.0 } else { 10.0 }
-    :paused | :finished => 0.0
+    :ready | :paused | :finished => 0.0
   }
 }
 
@@ -101,6 +127,7 @@ fn advance() {
 fn arrive() {
   is_won = report.place(@race, player) == 1
   sound.play_arrival(is_won)
+  if @season is not none { return }
   saved.remember_finish(Record {
     wall: @contest.wall,
     skill: @contest.skill,
@@ -112,5 +139,5 @@ fn arrive() {
 fn controls_of(species: Species) -> Controls {
   if @phase == :welcome { return rival.controls(@race, species, :keen) }
   if species == player { return steering.controls_for_next_tick() }
-  rival.controls(@race, species, @contest.skill)
+  rival.controls(@race, species, @rivals)
 }

@@ -50,3 +50,23 @@ pub fn climb_straight_up(tab: BrowserTab) {
 pub fn wait_for_results(tab: BrowserTab) {
   expect becomes_true(90s, () => tab.is_visible("Race again"))
 }
+
+// A season as the browser keeps it. Each card has four places in the order of the species, and a
+// "+" follows any that had the bonus, as in "1 2 3+ 4".
+pub fn season_text(first_wall: Int, skill: Str, cards: [Str]) -> Text {
+  listed = cards.map(card => {
+    scores = card.split(' ').list().map(word => "\{\"place\":{word[..1]},\"has_bonus\":{word.size > 1}}")
+    "[{scores.join(",")}]"
+  })
+
+  `{"season":{"id":"kept",` + "\"first_wall\":{first_wall},\"skill\":\"{skill}\",\"cards\":[{listed.join(",")}]}}"
+}
+
+pub fn open_with_season(first_wall: Int, skill: Str, cards: [Str]) -> BrowserTab {
+  tab = open_game()
+  tab.store(:local, "season", season_text(first_wall, skill, cards))
+  tab.reload()
+  tab
+}
+
+pub fn season_offer(tab: BrowserTab) -> Text { tab.texts(css(".season-offer p"))[0] }

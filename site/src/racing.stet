@@ -14,7 +14,7 @@ const ample_income = 300
 
 pub view Racing() {
   <header class="setting">
-    <h1>"Wall {game.contest.wall}"</h1>
+    <h1>"Wall {game.wall}"</h1>
     <p role="timer">"Sunset in {report.seconds_of_daylight(game.race)} s"</p>
     <SoundSwitch/>
   </header>
@@ -71,7 +71,7 @@ view Paused() {
     <HowToPlay/>
     <div class="actions">
       <button class="primary" autofocus on.click={game.resume()}>"Resume"</button>
-      <button on.click={game.start()}>"Start again"</button>
+      <button on.click={game.start_again()}>"Start again"</button>
       <button on.click={game.leave()}>"Leave the race"</button>
     </div>
   </Dialog>

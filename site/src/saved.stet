@@ -4,6 +4,8 @@ import storage
 import ./rules/records { Record }
 import ./rules/report
 import ./rules/rival { Skill }
+import ./rules/scorebook { Scorebook }
+import ./rules/season { Season }
 import ./rules/trellis { WallNumber }
 
 // The wall to race on, and the rivals to race against.
@@ -15,13 +17,21 @@ Progress is Json
 
 live progress = storage.slot("progress", Progress {})
 
+// This has a slot of its own, so that a season that can't be read takes no records with it.
+live scorebook = storage.slot("season", Scorebook())
+
 pub live last_contest = @progress.value.contest
+pub live unfinished_season = @scorebook.value.season
 
 pub fn remember_contest(contest: Contest) { @progress.change(it => it.contest = contest) }
 
 pub fn remember_finish(finish: Record) {
   @progress.change(it => records.add(edit it.records, finish))
 }
+
+pub fn start_season(fresh: Season) -> Season { @scorebook.change(it => it.start(fresh)) }
+pub fn find_season(id: Str) -> Season? { @scorebook.value.find(id) }
+pub fn abandon_season(id: Str) { @scorebook.change(it => it.abandon(id)) }
 
 pub view BestTime(contest: Contest) {
   <p class="record">

@@ -58,6 +58,10 @@ fn wanted_camera(canvas: HTMLCanvasElement) -> Camera {
 fn paint(easel: Easel, camera: Camera) {
   easel.frame(camera, min(window.device_pixel_ratio, 2.0))
   easel.paint(current_scene(), camera)
+  if game.phase == :ready {
+    aim.paint_pot_marker(easel.pen, courtyard.rim(game.race.pot(player)), camera)
+  }
+
   if game.is_steering {
     aim.paint(easel.pen, game.race.vine(player).shoot, steering.sweep, game.race.trellis)
     aim.paint_signpost(easel.pen, courtyard.patch(game.race.tick), camera)

@@ -4,6 +4,7 @@ import widgets/shortcuts { KeyCaps }
 import ./game
 import ./rules/rival { Skill }
 import ./saved { BestTime }
+import ./seasons { SeasonOffer }
 
 pub view Welcome() {
   <h1>"Race for the Sun Patch"</h1>
@@ -35,6 +36,7 @@ pub view Welcome() {
   </div>
   <button class="primary large" autofocus on.click={game.start()}>"Start climbing"</button>
   <BestTime contest={game.contest}/>
+  <SeasonOffer/>
   <HowToPlay/>
 }
 

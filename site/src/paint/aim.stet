@@ -30,6 +30,20 @@ fn paint_name_tag(pen: Pen, anchor: Vector) {
   })
 }
 
+// The tag is as large on any screen, however small the wall is there.
+pub fn paint_pot_marker(pen: Pen, rim: Vector, camera: Camera) {
+  pen.begin_path()
+  pen.arc(rim.x, rim.y + 18.0, 70, 0, tau)
+  ink(pen, 7.0 / camera.scale, "#ffffff")
+  ink(pen, 3.6 / camera.scale, route_color)
+  placed(pen, rim - Vector { y: 52.0 }, () => {
+    pen.scale(1.0 / camera.scale, 1.0 / camera.scale)
+    pen.translate(0, -30)
+    silhouette(pen, "M-16 -15H16A15 15 0 0 1 16 15H10L0 27L-10 15H-16A15 15 0 0 1 -16 -15Z", route_color)
+    write(pen, "You", "#ffffff")
+  })
+}
+
 // A ring marks the catch, and an arrow runs from there to the end of the support.
 fn paint_route(pen: Pen, forecast: Forecast) {
   (from, to) = (forecast.hold.at, forecast.end)

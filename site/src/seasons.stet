@@ -1,0 +1,61 @@
+// A season's part of the first screen, and the panel before each of its races.
+import icons { Icon }
+import widgets/dialog
+import ./game
+import ./rules/pots { round_count }
+import ./rules/report
+import ./rules/season { Season }
+import ./rules/species { player }
+import ./saved
+
+pub fn race_title(season: Season) -> Text { "Race {season.round() + 1} of {round_count}" }
+
+action ask_to_abandon(id: Text) {
+  skip if running
+
+  is_sure = await dialog.confirm(
+    "Abandon this season?",
+    detail: "Its points will be lost. Your records will stay.",
+    accept: "Abandon it",
+    decline: "Keep it",
+    is_destructive: true,
+  )
+
+  if is_sure { saved.abandon_season(id) }
+}
+
+pub view SeasonOffer() {
+  <section class="season-offer" aria-label="Season" tabindex="-1">
+    if saved.unfinished_season is some(season) {
+      points = season.total(player).with_noun("point", "points")
+      <p>"{season.skill.label} rivals. {race_title(season)} is next, and you have {points}."</p>
+      <div class="actions">
+        <button on.click={game.continue_season(season.id)}>"Continue season"</button>
+        <button on.click={ask_to_abandon(season.id)}>"Abandon season"</button>
+      </div>
+    } else {
+      <p>"Four walls from this one, a turn in every pot, and points for shade."</p>
+      <div class="actions"><button on.click={game.start_season()}>"Start a season"</button></div>
+    }
+  </section>
+}
+
+pub view LineUp(season: Season) {
+  <h1>{race_title(season)}</h1>
+  <p class="lead">
+    "Wall {season.wall()}, against {season.skill.name} rivals. You start from the "
+    <b class="glory">"{game.race.pot(player).label} pot"</b> "."
+  </p>
+  <ol class="line-up" aria-label="The pots, from the left">
+    for species in pots.line_up(season.round()) {
+      <li class={species.name}><Icon name={icons.sprout}/><b>{report.name(species)}</b></li>
+    }
+  </ol>
+  <div class="actions">
+    <button class="primary large" autofocus on.click={game.start()}>"Start the race"</button>
+    <button class="large" on.click={game.leave()}>"Not now"</button>
+  </div>
+  <p class="record">
+    "Places score 5, 3, 2 and 1. Of the vines that arrive, the one with the most Shading gets 2 more."
+  </p>
+}
