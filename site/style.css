@@ -93,6 +93,12 @@ progress::-moz-progress-bar { background: var(--flower, var(--sun)) }
 .placings :is(th, td) { padding-inline: 5px; white-space: nowrap }
 .placings b { color: var(--flower) }
 
+.in-season .placings :is(th, td) { height: auto; padding-block: 4px }
+.season-table { display: grid; gap: 4px }
+.season-table .record { text-align: end }
+.bonus { font-weight: 700; color: var(--sun) }
+.not-counted { padding: 8px 12px; border-radius: 10px; background: #57479c }
+
 .time-lapse h2 { margin: 0; font-size: 1.15rem; color: var(--sun) }
 .time-lapse input { flex: 1; min-width: 0 }
 .time-lapse p { width: 3.2em; text-align: end }
@@ -121,7 +127,7 @@ progress::-moz-progress-bar { background: var(--flower, var(--sun)) }
 @media (width < 820px) and (orientation: portrait), (width < 560px) {
   .game { grid-template: minmax(0, 1fr) auto / minmax(0, 1fr) }
   .panel { max-height: 48dvh; gap: 10px; padding: 12px 14px }
-  .phase-welcome .panel { max-height: 64dvh }
+  :is(.phase-welcome, .phase-finished.in-season) .panel { max-height: 64dvh }
   .panel h1 { font-size: 1.7rem }
   .placings :is(th, td) { height: auto; padding-block: 3px }
   .phase-finished .summary { order: 1 }

@@ -45,6 +45,7 @@ view Page() {
 
   <main
     class="game dark phase-{game.phase.name}"
+    class.in-season={game.season is not none}
     on.keydown={press_key(event)}
     on.keyup={steering.release_key(event)}
   >

@@ -2,6 +2,7 @@
 import page
 import ./rules/courtyard { ticks_per_second }
 import ./rules/film { Film }
+import ./rules/points
 import ./rules/race { Race }
 import ./rules/records { Record }
 import ./rules/report
@@ -30,6 +31,11 @@ pub var contest = saved.last_contest
 pub var season: Season? = none
 pub var race = Race(@contest.wall)
 pub var film = Film(@race)
+
+// These are set when a season's race ends. If it didn't count, the season is as another tab left
+// it, and may be gone.
+pub var has_counted = false
+pub var season_after: Season? = none
 
 // A frame is seldom a whole number of ticks, so the rest is carried over.
 var ticks_due = 0.0
@@ -99,7 +105,15 @@ pub fn pass_time(seconds: F64) {
     advance()
   }
 
-  if @phase == :racing and @race.is_over() { @phase = :finished }
+  if @phase == :racing and @race.is_over() { finish() }
+}
+
+fn finish() {
+  @phase = :finished
+  raced = @season else return
+  scored = saved.score_race(raced, points.card_for(@race, @film))
+  @has_counted = scored is not none
+  @season_after = scored else saved.find_season(raced.id)
 }
 
 // Once the player has arrived, the stragglers are hurried along.

@@ -48,7 +48,7 @@ pub fn climb_straight_up(tab: BrowserTab) {
 }
 
 pub fn wait_for_results(tab: BrowserTab) {
-  expect becomes_true(90s, () => tab.is_visible("Race again"))
+  expect becomes_true(90s, () => tab.is_visible("Time-lapse"))
 }
 
 // A season as the browser keeps it. Each card has four places in the order of the species, and a

@@ -5,6 +5,7 @@ import ./game
 import ./rules/report
 import ./rules/species { Species, player }
 import ./saved { BestTime }
+import ./season_results { NotCounted, SeasonActions, SeasonTable }
 import ./time_lapse { TimeLapse }
 
 data Row { place: Int, species: Species, finish: Text, shading: Text, shaded: Text }
@@ -25,18 +26,25 @@ pub view Results() {
 
   // The focus comes here, so that a late press of Space doesn't start another race.
   <h1 tabindex="-1" autofocus>{report.verdict(game.race)}</h1>
+  if game.season is not none and not game.has_counted { <NotCounted/> }
   <p class="summary">
     "Your leaves earned {@ledger.earned().with_commas()} units of growth, "
     "and you spent {@ledger.spent.with_commas()}."
   </p>
   <Placings/>
-  <TimeLapse/>
-  <div class="actions">
-    <button class="primary" on.click={game.start()}>"Race again"</button>
-    <button on.click={game.change_wall(1)}>"Next wall"</button>
-    <button on.click={game.leave()}>"Change rivals"</button>
-  </div>
-  <BestTime contest={game.contest}/>
+  if game.season is none {
+    <TimeLapse/>
+    <div class="actions">
+      <button class="primary" on.click={game.start()}>"Race again"</button>
+      <button on.click={game.change_wall(1)}>"Next wall"</button>
+      <button on.click={game.leave()}>"Change rivals"</button>
+    </div>
+    <BestTime contest={game.contest}/>
+  } else {
+    if game.season_after is some(season) { <SeasonTable season={season}/> }
+    <SeasonActions/>
+    <TimeLapse/>
+  }
 }
 
 view Placings() {

@@ -1,7 +1,8 @@
 // What the browser remembers between visits.
 import json { Json }
 import storage
-import ./rules/records { Record }
+import ./rules/points { Card }
+import ./rules/records { Record, SeasonRecord }
 import ./rules/report
 import ./rules/rival { Skill }
 import ./rules/scorebook { Scorebook }
@@ -17,8 +18,9 @@ Progress is Json
 
 live progress = storage.slot("progress", Progress {})
 
-// This has a slot of its own, so that a season that can't be read takes no records with it.
+// These have slots of their own, so that a season that can't be read takes no records with it.
 live scorebook = storage.slot("season", Scorebook())
+live season_records = storage.slot("season-records", Map<Skill, SeasonRecord>())
 
 pub live last_contest = @progress.value.contest
 pub live unfinished_season = @scorebook.value.season
@@ -32,6 +34,22 @@ pub fn remember_finish(finish: Record) {
 pub fn start_season(fresh: Season) -> Season { @scorebook.change(it => it.start(fresh)) }
 pub fn find_season(id: Str) -> Season? { @scorebook.value.find(id) }
 pub fn abandon_season(id: Str) { @scorebook.change(it => it.abandon(id)) }
+
+// Returns the season with this race scored, or none if the race doesn't count.
+pub fn score_race(raced: Season, card: Card) -> Season? {
+  scored = try @scorebook.change(it => it.score(raced, card))
+  if scored.is_over() { @season_records.change(it => records.add_season(edit it, scored)) }
+  scored
+}
+
+pub view BestSeason(skill: Skill) {
+  if @season_records.value.get(skill) is some(best) {
+    <p class="record">
+      if best.is_won { "★ Champion. " }
+      "Your best season against {skill.name} rivals is {best.total} points."
+    </p>
+  }
+}
 
 pub view BestTime(contest: Contest) {
   <p class="record">

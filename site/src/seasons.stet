@@ -6,7 +6,7 @@ import ./rules/pots { round_count }
 import ./rules/report
 import ./rules/season { Season }
 import ./rules/species { player }
-import ./saved
+import ./saved { BestSeason }
 
 pub fn race_title(season: Season) -> Text { "Race {season.round() + 1} of {round_count}" }
 
@@ -37,6 +37,7 @@ pub view SeasonOffer() {
       <p>"Four walls from this one, a turn in every pot, and points for shade."</p>
       <div class="actions"><button on.click={game.start_season()}>"Start a season"</button></div>
     }
+    <BestSeason skill={game.contest.skill}/>
   </section>
 }
 

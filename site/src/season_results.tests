@@ -1,0 +1,142 @@
+import test_tabs { BrowserTab, css, role, wait }
+import ./playing {
+  climb_straight_up, is_blue, shows, open_game, open_with_season, season_offer, season_text,
+  wait_for_results,
+}
+
+with test_tabs
+
+fn table_rows(tab: BrowserTab) -> List<Text> { tab.texts(css(".season-table tbody tr")) }
+
+fn race_straight_up(tab: BrowserTab) {
+  tab.click("Start the race")
+  climb_straight_up(tab)
+}
+
+test "a season's first race ends as a single race does, and only a vine that arrived has the bonus" {
+  set_time_limit(180s)
+  tab = open_game()
+  for _ in 1..8 { tab.click("Next wall") }
+  tab.click("Keen")
+  tab.click("Start a season")
+  race_straight_up(tab)
+  expect tab.texts(css("tbody td:nth-child(2)"))[..4] == ["49.3 s", "66.0 s", "73.7 s", "99% up"]
+  expect table_rows(tab) == [
+    "1. Runner bean 5 – – – 5",
+    "2. Bindweed 5* – – – 5",
+    "3. Black-eyed Susan 2 – – – 2",
+    "4. You 1 – – – 1",
+  ]
+
+  expect not tab.is_visible("Race again") and tab.count(role(:alert), showing: "count") == 0
+  tab.click("Next race")
+  expect tab.texts(css(".lead")) == ["Wall 9, against keen rivals. You start from the second pot."]
+}
+
+test "a season outlasts a reload, a race that's left and a single race, and sets no best time" {
+  set_time_limit(300s)
+  tab = open_game()
+  tab.click("Start a season")
+  race_straight_up(tab)
+  expect tab.texts(css("tbody tr"))[0].starts_with("1. You 41.3 s")
+  expect tab.texts(css("tbody tr"))[1].starts_with("2. Black-eyed Susan 41.6 s 19 s")
+  expect table_rows(tab) == [
+    "1. You 5 – – – 5",
+    "2. Black-eyed Susan 5* – – – 5",
+    "3. Runner bean 2 – – – 2",
+    "4. Bindweed 1 – – – 1",
+  ]
+
+  tab.reload()
+  expect season_offer(tab) == "Gentle rivals. Race 2 of 4 is next, and you have 5 points."
+  expect tab.texts(css(".record")) == ["You have no time here against gentle rivals yet."]
+  kept = tab.stored(:local, "season")
+
+  tab.click("Continue season")
+  tab.click("Start the race")
+  tab.press("z")
+  wait(10s)
+  tab.press("p")
+  tab.click("Leave the race")
+  tab.click("Ruthless")
+  for _ in 1..50 { tab.click("Next wall") }
+  tab.click("Start climbing")
+  wait(250ms)
+  expect tab.texts(css("h1")) == ["Wall 50"] and shows(tab, 140, 1155, is_blue)
+  climb_straight_up(tab)
+  expect tab.is_visible("Race again") and table_rows(tab).is_empty()
+  tab.click("Change rivals")
+  expect tab.stored(:local, "season") == kept
+
+  tab.click("Continue season")
+  expect tab.texts(css(".lead"))
+    == ["Wall 2, against gentle rivals. You start from the second pot."]
+  race_straight_up(tab)
+  expect table_rows(tab) == [
+    "1. You 5 5 – – 10",
+    "2. Runner bean 2 5* – – 7",
+    "3. Black-eyed Susan 5* 1 – – 6",
+    "4. Bindweed 1 2 – – 3",
+  ]
+}
+
+test "leaving after arriving, but before the race has ended, scores nothing" {
+  set_time_limit(180s)
+  tab = open_game()
+  tab.click("Start a season")
+  tab.click("Start the race")
+  tab.key_down("up")
+  wait(42s)
+  expect tab.texts(css(".advice")) == ["You're in the sun patch!"]
+  tab.reload()
+  expect season_offer(tab) == "Gentle rivals. Race 1 of 4 is next, and you have 0 points."
+}
+
+test "of two tabs that run the same race, only the first to finish is scored" {
+  set_time_limit(300s)
+  first = open_with_season(1, "gentle", ["1 3 4 2+"])
+  second = open_game()
+  for tab in [first, second] {
+    tab.click("Continue season")
+    tab.click("Start the race")
+  }
+
+  // The second tab's vine stays in its pot, so that race lasts longer and would score less.
+  second.press("space")
+  climb_straight_up(first)
+  expect second.is_visible("Pause") and not first.is_visible(css(".not-counted"))
+  (rows, kept) = (table_rows(first), first.stored(:local, "season"))
+  expect rows[0] == "1. You 5 5 – – 10"
+
+  wait_for_results(second)
+  expect second.has_text(css(".not-counted"), "This race didn't count.")
+  expect table_rows(second) == rows and second.stored(:local, "season") == kept
+  second.click("Next race")
+  expect second.texts(css("h1")) == ["Race 3 of 4"]
+}
+
+test "a last race sets no record if another tab has abandoned its season, or started another" {
+  set_time_limit(300s)
+  tab = open_with_season(1, "gentle", ["1 2 3 4"; 3])
+  tab.click("Continue season")
+  tab.click("Start the race")
+  left = each("\{}", season_text(1, "gentle", ["1 2 3 4"; 3]).replace("kept", "newer"))
+  tab.store(:local, "season", left)
+  climb_straight_up(tab)
+  expect tab.has_text(css(".not-counted"), "This race didn't count.")
+  expect table_rows(tab).is_empty() and tab.stored(:local, "season") == left
+
+  tab.click("Back to the start")
+  expect tab.texts(css(".record")) == ["You have no time here against gentle rivals yet."]
+}
+
+test "a season can be played when nothing can be saved" {
+  set_time_limit(180s)
+  tab = open_game()
+  tab.set_storage_full(true)
+  tab.click("Start a season")
+  race_straight_up(tab)
+  expect table_rows(tab)[0] == "1. You 5 – – – 5"
+  tab.click("Next race")
+  expect tab.texts(css("h1")) == ["Race 2 of 4"]
+}
