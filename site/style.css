@@ -93,6 +93,7 @@ progress::-moz-progress-bar { background: var(--flower, var(--sun)) }
 .placings :is(th, td) { padding-inline: 5px; white-space: nowrap }
 .placings b { color: var(--flower) }
 
+.in-season .placings { margin: 0; padding: 0 }
 .in-season .placings :is(th, td) { height: auto; padding-block: 4px }
 .season-table { display: grid; gap: 4px }
 .season-table .record { text-align: end }
@@ -123,6 +124,30 @@ progress::-moz-progress-bar { background: var(--flower, var(--sun)) }
 .line-up svg { width: 24px; height: 24px }
 .line-up .glory { color: #fff; background: #2563ff }
 
+.ceremony {
+  padding: 12px;
+  border: 1px solid var(--sun);
+  border-radius: 12px;
+  text-align: center;
+  background: radial-gradient(at top, #ffd76a40, #ffd76a0a);
+}
+.panel .ceremony h1 { margin: 4px 0; font-size: 1.5rem; text-wrap: balance }
+.ceremony svg { display: inline; width: 36px; height: 36px; margin: 0 3px; color: var(--flower) }
+
+.petals { position: absolute; inset: 0; overflow: hidden; pointer-events: none }
+.petals i {
+  position: absolute;
+  top: -24px;
+  width: 13px;
+  height: 18px;
+  border: 1px solid #fff9;
+  border-radius: 90% 10%;
+  background: var(--flower);
+}
+
+@media (prefers-reduced-motion: no-preference) { .petals i { animation: fall 3.2s linear 2 } }
+@keyframes fall { to { transform: translate(40px, 110dvh) rotate(540deg) } }
+
 /* On a narrow screen, the wall goes above the panel. */
 @media (width < 820px) and (orientation: portrait), (width < 560px) {
   .game { grid-template: minmax(0, 1fr) auto / minmax(0, 1fr) }
@@ -131,6 +156,11 @@ progress::-moz-progress-bar { background: var(--flower, var(--sun)) }
   .panel h1 { font-size: 1.7rem }
   .placings :is(th, td) { height: auto; padding-block: 3px }
   .phase-finished .summary { order: 1 }
+}
+
+/* A season's tables keep every column in view on the narrowest phones. */
+@media (width < 360px) {
+  .in-season .placings :is(th, td) { padding-inline: 3px; font-size: 0.8rem }
 }
 
 /* Where room is short, a race keeps just what's needed at a glance. */

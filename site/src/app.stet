@@ -1,6 +1,7 @@
 // A race between four climbing vines. This file lays out the page, and hears its keys.
 import widgets/dialog
 import widgets/shortcuts { Command }
+import ./ceremony { Petals }
 import ./game
 import ./racing { Advice, Racing }
 import ./results { Results }
@@ -52,6 +53,7 @@ view Page() {
     <div class="stage">
       <Stage/>
       if game.phase is :racing | :paused { <Advice/> }
+      if game.finished_season is some(season) { <Petals season={season}/> }
     </div>
     <aside class="panel">
       match game.phase {

@@ -42,6 +42,7 @@ var ticks_due = 0.0
 
 pub live wall = @season?.wall() else @contest.wall
 live rivals = @season?.skill else @contest.skill
+pub live finished_season = if @season_after is some(after) and after.is_over() { some(after) } else { none }
 pub live is_steering = @phase is :racing | :paused and not @race.has_arrived(player)
 
 pub fn choose_skill(skill: Skill) {
@@ -84,6 +85,7 @@ pub fn continue_season(id: Str) {
 fn begin(next: Phase) {
   @race = @season?.next_race() else Race(@contest.wall)
   @film = Film(@race)
+  @season_after = none
   @ticks_due = 0.0
   @phase = next
   steering.reset()
@@ -114,6 +116,7 @@ fn finish() {
   scored = saved.score_race(raced, points.card_for(@race, @film))
   @has_counted = scored is not none
   @season_after = scored else saved.find_season(raced.id)
+  if @finished_season?.champions().has(player) == true { sound.play_fanfare() }
 }
 
 // Once the player has arrived, the stragglers are hurried along.

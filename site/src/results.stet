@@ -1,6 +1,7 @@
 // The panel after a race.
 import fields
 import extra/data_table { column }
+import ./ceremony { Ceremony }
 import ./game
 import ./rules/report
 import ./rules/species { Species, player }
@@ -24,8 +25,12 @@ fn row_for(species: Species) -> Row {
 pub view Results() {
   live ledger = game.race.vine(player).ledger
 
-  // The focus comes here, so that a late press of Space doesn't start another race.
-  <h1 tabindex="-1" autofocus>{report.verdict(game.race)}</h1>
+  // The focus comes to the heading, so that a late press of Space doesn't start another race.
+  if game.finished_season is some(season) {
+    <Ceremony season={season}/>
+  } else {
+    <h1 tabindex="-1" autofocus>{report.verdict(game.race)}</h1>
+  }
   if game.season is not none and not game.has_counted { <NotCounted/> }
   <p class="summary">
     "Your leaves earned {@ledger.earned().with_commas()} units of growth, "

@@ -59,7 +59,7 @@ pub view NotCounted() {
 }
 
 pub view SeasonActions() {
-  <div class="actions season-actions">
+  <div class="actions">
     if game.season_after is some(season) and not season.is_over() {
       <button class="primary" on.click={game.continue_season(season.id)}>"Next race"</button>
       <button on.click={game.leave()}>"Not now"</button>

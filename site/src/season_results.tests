@@ -130,6 +130,62 @@ test "a last race sets no record if another tab has abandoned its season, or sta
   expect tab.texts(css(".record")) == ["You have no time here against gentle rivals yet."]
 }
 
+// Holding ↑ on wall 2 from the right pot, you're last. Black-eyed Susan wins, and the bean is
+// second with the bonus.
+fn finish_season(tab: BrowserTab, earlier: [Str]) {
+  tab.store(:local, "season", season_text(98, "gentle", earlier))
+  tab.click("Continue season")
+  race_straight_up(tab)
+}
+
+fn best_season(tab: BrowserTab) -> List<Text> { tab.texts(css(".season-offer .record")) }
+
+test "the champion is named, and the best total and the star are kept for that grade" {
+  set_time_limit(300s)
+  tab = open_game()
+  tab.click("Keen")
+  finish_season(tab, ["1 2 3+ 4", "2+ 3 4 1", "2+ 1 3 4"])
+  expect tab.texts(css("h1")) == ["You're the champion!"]
+  expect tab.texts(css(".ceremony p")) == ["16 points in a gentle season"]
+  expect table_rows(tab) == [
+    "1. You 5 5* 5* 1 16",
+    "2. Runner bean 3 2 5 5* 15",
+    "3. Black-eyed Susan 1 5 1 5 12",
+    "4. Bindweed 4* 1 2 2 9",
+  ]
+
+  expect tab.count(css(".petals .glory")) == tab.count(css(".petals i")) > 0
+  expect not tab.is_visible("Next race") and not tab.is_visible("Race again")
+  tab.click("Back to the start")
+  expect tab.is_visible("Start a season") and tab.count(css(".petals i")) == 0
+  expect best_season(tab).is_empty()
+  tab.click("Gentle")
+  expect best_season(tab) == ["★ Champion. Your best season against gentle rivals is 16 points."]
+
+  finish_season(tab, ["2+ 1 3 4", "1+ 2 3 4", "3+ 1 2 4"])
+  expect tab.texts(css("h1")) == ["Runner bean is the champion"]
+  expect table_rows(tab)[..2] == ["1. Runner bean 5 3 5 5* 18", "2. You 5* 7* 4* 1 17"]
+
+  // A later season that can't be read takes no record with it.
+  tab.store(:local, "season", "weeds")
+  tab.reload()
+  expect best_season(tab) == ["★ Champion. Your best season against gentle rivals is 17 points."]
+}
+
+test "joint champions are all named, and it all fits a phone" {
+  set_time_limit(300s)
+  tab = open_game()
+  finish_season(tab, ["3+ 1 4 2", "1 3 4 2+", "4 2 1 3"])
+  expect tab.texts(css("h1")) == ["Runner bean and Black-eyed Susan are joint champions!"]
+  for (width, height) in [(320, 568), (360, 700), (667, 320)] {
+    tab.resize(width, height)
+    expect not tab.overflows_horizontally(css("html, .panel, .placings, .ceremony"))
+  }
+
+  tab.click("Back to the start")
+  expect best_season(tab) == ["Your best season against gentle rivals is 11 points."]
+}
+
 test "a season can be played when nothing can be saved" {
   set_time_limit(180s)
   tab = open_game()

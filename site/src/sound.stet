@@ -19,6 +19,10 @@ pub fn play_arrival(is_won: Bool) {
   for beat, note in tune { pluck(note, 0.11 * F64(beat)) }
 }
 
+pub fn play_fanfare() {
+  for beat, note in [5, 8, 10, 8, 10, 13, 12, 13, 15] { pluck(note, 0.16 * F64(beat)) }
+}
+
 fn hertz(note: Int) -> F64 {
   semitones = 12 * (note / pentatonic_scale.size) + pentatonic_scale[note % pentatonic_scale.size]
   lowest_hertz * (F64(semitones) / 12.0).exp2()

@@ -3,8 +3,9 @@ import json { Json }
 import ./points { Card }
 import ./pots { Round, round_count }
 import ./race { Race }
+import ./report
 import ./rival { Skill }
-import ./species { Species }
+import ./species { Species, player }
 import ./trellis { WallNumber, wall_after }
 
 // Only the cards are kept. The totals and the next race are worked out from those.
@@ -93,4 +94,15 @@ pub fn Season.champions(self) -> List<Species> {
   }
 
   Species.all.filter(species => @is_over() and @place(species) == 1)
+}
+
+pub fn Season.proclamation(self) -> Text {
+  require @is_over()
+
+  champions = @champions()
+  if champions == [player] { return "You're the champion!" }
+  names = champions.map(species => report.name(species))
+  last = names.size - 1
+  if last == 0 { return "{names[0]} is the champion" }
+  "{names[..last].join(", ")} and {names[last]} are joint champions!"
 }
