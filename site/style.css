@@ -79,6 +79,7 @@ progress::-moz-progress-bar { background: var(--flower, var(--sun)) }
 .standings span { color: var(--sage); white-space: nowrap }
 .standings .shaded span { padding: 0 8px; border-radius: 10px; color: #fff; background: #57479c }
 .standings progress { grid-column: 1 / -1 }
+.standings small { grid-column: 1 / -1; font-size: 0.95em; color: var(--cream); font-variant-numeric: tabular-nums }
 
 .growth, .time-lapse, .season-offer { display: grid; gap: 8px; padding: 12px 14px; border-radius: 12px; background: #ffffff0e }
 .growth dl { display: grid; grid-template-columns: repeat(3, 1fr); margin: 0 }

@@ -1,6 +1,6 @@
 import test_tabs { BoundingBox, BrowserTab, TestColor, css, open_tab, wait }
 import ./paint/camera { Camera }
-import ./playing { is_blue, open_game, point_to, shows, start_race }
+import ./playing { is_blue, open_game, open_with_season, point_to, shows, start_race }
 import ./rules/vector { Vector }
 
 with test_tabs
@@ -42,6 +42,25 @@ test "the game fits a phone, upright or on its side" {
   button = tab.bounding_box("Let go")
   expect button.y + button.height <= F64(height)
   expect tab.bounding_box(css("canvas")).height >= 380.0
+}
+
+test "a season fits a phone, upright or on its side" {
+  set_time_limit(120s)
+  (width, height) = each((360, 700), (800, 380))
+  tab = open_with_season(1, "ruthless", ["1 2 3 4"])
+  tab.resize(width, height)
+  if height > width { expect is_in_view(tab, "Continue season", height) }
+  tab.click("Continue season")
+  expect not tab.overflows_horizontally(css("html, .panel"))
+  expect is_in_view(tab, "Start the race", height)
+  tab.click("Start the race")
+  expect not tab.overflows_horizontally(css("html, .panel"))
+  expect is_in_view(tab, "Let go", height) and tab.bounding_box(css("canvas")).height >= 380.0
+}
+
+fn is_in_view(tab: BrowserTab, target: Str, window_height: Int) -> Bool {
+  box = tab.bounding_box(target)
+  box.y >= 0.0 and box.y + box.height <= F64(window_height)
 }
 
 test "the wall still shows on half of a phone's screen" {
@@ -86,7 +105,7 @@ test "a window of any shape has room for the wall, and the advice never hides th
     canvas = tab.bounding_box(css("canvas"))
     expect canvas.width * canvas.height >= 0.3 * F64(width * height)
     for y in 60..=1160 by 100 {
-      expect [40.0, 500.0].all(x => not is_under_advice(tab, Vector { x, y: F64(y) }))
+      expect [40.0, 500.0, 960.0].all(x => not is_under_advice(tab, Vector { x, y: F64(y) }))
     }
   }
 }

@@ -43,6 +43,9 @@ view Standing(species: Species) {
     <b>{report.name(species)}</b>
     <span>{@condition.label()}</span>
     <progress aria-label="{species.label}'s height" max="100" value={@climbed}></progress>
+    if game.season is not none {
+      <small>"Shading {report.whole_seconds(game.film.ticks_shading(species))} s"</small>
+    }
   </li>
 }
 

@@ -1,5 +1,5 @@
 import test_tabs { css, role, wait }
-import ./playing { open_game, point_to, start_race, wait_for_results }
+import ./playing { open_game, open_with_season, point_to, start_race, wait_for_results }
 
 with test_tabs
 
@@ -63,6 +63,29 @@ test "the standings hold steady while a rival twines along the top strings to th
   // The bindweed shades for 3 s more after it has arrived, which doesn't count.
   shading = tab.texts(css("tbody td:nth-child(3)"))
   expect (shading[1], shading[3]) == ("14 s", "43 s")
+}
+
+test "a season's race shows each vine's Shading so far, which stops when the vine arrives" {
+  set_time_limit(180s)
+  tab = open_with_season(8, "keen", [])
+  tab.click("Continue season")
+  tab.click("Start the race")
+  tab.key_down("up")
+  expect tab.texts(css(".standings small")) == ["Shading 0 s"; 4]
+
+  // The bindweed arrives at 66 s, and goes on casting shade.
+  wait(67s)
+  expect tab.texts(css(".standings .bindweed small")) == ["Shading 14 s"]
+  wait(12.75s)
+  so_far = tab.texts(css(".standings small"))
+  expect (so_far[1], so_far[3]) == ("Shading 14 s", "Shading 43 s")
+  wait_for_results(tab)
+  expect so_far == tab.texts(css("tbody td:nth-child(3)"))[..4].map(shown => "Shading {shown}")
+}
+
+test "a single race doesn't show Shading until its results" {
+  tab = start_race()
+  expect tab.count(css(".standings li")) == 4 and tab.count(css(".standings small")) == 0
 }
 
 test "the top of the first cane is 9% of the way up" {
