@@ -9,7 +9,9 @@ pub view Ceremony(season: Season) {
 
   <div class="ceremony">
     <div>
-      for champion in @champions { <span class={champion.name}><Icon name={icons.trophy}/></span> }
+      for champion in @champions {
+        <span class={champion.name}><Icon name={icons.trophy}/></span>
+      }
     </div>
     <h1 tabindex="-1" autofocus>{season.proclamation()}</h1>
     <p>"{season.total(@champions[0])} points in a {season.skill.name} season"</p>

@@ -42,7 +42,13 @@ var ticks_due = 0.0
 
 pub live wall = @season?.wall() else @contest.wall
 live rivals = @season?.skill else @contest.skill
-pub live finished_season = if @season_after is some(after) and after.is_over() { some(after) } else { none }
+
+pub live finished_season = if @season_after is some(after) and after.is_over() {
+  some(after)
+} else {
+  none
+}
+
 pub live is_steering = @phase is :racing | :paused and not @race.has_arrived(player)
 
 pub fn choose_skill(skill: Skill) {

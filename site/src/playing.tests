@@ -55,11 +55,13 @@ pub fn wait_for_results(tab: BrowserTab) {
 // "+" follows any that had the bonus, as in "1 2 3+ 4".
 pub fn season_text(first_wall: Int, skill: Str, cards: [Str]) -> Text {
   listed = cards.map(card => {
-    scores = card.split(' ').list().map(word => "\{\"place\":{word[..1]},\"has_bonus\":{word.size > 1}}")
+    scores =
+      card.split(' ').list().map(word => "\{\"place\":{word[..1]},\"has_bonus\":{word.size > 1}}")
     "[{scores.join(",")}]"
   })
 
-  `{"season":{"id":"kept",` + "\"first_wall\":{first_wall},\"skill\":\"{skill}\",\"cards\":[{listed.join(",")}]}}"
+  `{"season":{"id":"kept",`
+    + "\"first_wall\":{first_wall},\"skill\":\"{skill}\",\"cards\":[{listed.join(",")}]}}"
 }
 
 pub fn open_with_season(first_wall: Int, skill: Str, cards: [Str]) -> BrowserTab {

@@ -38,7 +38,10 @@ pub fn abandon_season(id: Str) { @scorebook.change(it => it.abandon(id)) }
 // Returns the season with this race scored, or none if the race doesn't count.
 pub fn score_race(raced: Season, card: Card) -> Season? {
   scored = try @scorebook.change(it => it.score(raced, card))
-  if scored.is_over() { @season_records.change(it => records.add_season(edit it, scored)) }
+  if scored.is_over() {
+    @season_records.change(it => records.add_season(edit it, scored))
+  }
+
   scored
 }
 

@@ -39,7 +39,11 @@ pub fn paint_pot_marker(pen: Pen, rim: Vector, camera: Camera) {
   placed(pen, rim - Vector { y: 52.0 }, () => {
     pen.scale(1.0 / camera.scale, 1.0 / camera.scale)
     pen.translate(0, -30)
-    silhouette(pen, "M-16 -15H16A15 15 0 0 1 16 15H10L0 27L-10 15H-16A15 15 0 0 1 -16 -15Z", route_color)
+    silhouette(
+      pen,
+      "M-16 -15H16A15 15 0 0 1 16 15H10L0 27L-10 15H-16A15 15 0 0 1 -16 -15Z",
+      route_color,
+    )
     write(pen, "You", "#ffffff")
   })
 }
