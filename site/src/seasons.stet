@@ -48,7 +48,7 @@ pub view LineUp(season: Season) {
     <b class="glory">"{game.race.pot(player).label} pot"</b> "."
   </p>
   <ol class="line-up" aria-label="The pots, from the left">
-    for species in pots.line_up(season.round()) {
+    for species in pots.line_up(game.race.players_pot) {
       <li class={species.name}><Icon name={icons.sprout}/><b>{report.name(species)}</b></li>
     }
   </ol>

@@ -1,5 +1,5 @@
 import ./courtyard
-import ./pots { Round }
+import ./pots { Pot }
 import ./race { Race }
 import ./referee { Referee }
 import ./report
@@ -114,9 +114,9 @@ fn watch(
   wall: Int,
   skill: Skill,
   steer: fn(Race) -> Controls,
-  round: Round = 0,
+  players_pot: Pot = :left,
 ) -> (Race, List<Diary>) {
-  var race = Race(wall, round: round)
+  var race = Race(wall, players_pot: players_pot)
   var diaries = race.vines.map(vine => Diary(vine.shoot))
   var referee = Referee(race)
   while not race.is_over() {
@@ -154,25 +154,25 @@ test "rivals make headway on every wall, at every grade" {
   expect_headway(diaries[1..])
 }
 
-// Each of a season's later rounds has a test of its own, so that they run side by side.
-fn expect_headway_in(round: Round, wall: Int, skill: Skill) {
-  (_, diaries) = watch(wall, skill, _ => holding_up, round: round)
+// Each of the player's other pots has a test of its own, so that they run side by side.
+fn expect_headway_from(players_pot: Pot, wall: Int, skill: Skill) {
+  (_, diaries) = watch(wall, skill, _ => holding_up, players_pot: players_pot)
   expect_headway(diaries[1..])
 }
 
-test "rivals make headway on every wall, at every grade, from the pots of race 2" {
+test "rivals make headway on every wall, at every grade, with the player in the second pot" {
   set_time_limit(15m)
-  expect_headway_in(1, each(1..=99), each(Skill.gentle, Skill.keen, Skill.ruthless))
+  expect_headway_from(:second, each(1..=99), each(Skill.gentle, Skill.keen, Skill.ruthless))
 }
 
-test "rivals make headway on every wall, at every grade, from the pots of race 3" {
+test "rivals make headway on every wall, at every grade, with the player in the third pot" {
   set_time_limit(15m)
-  expect_headway_in(2, each(1..=99), each(Skill.gentle, Skill.keen, Skill.ruthless))
+  expect_headway_from(:third, each(1..=99), each(Skill.gentle, Skill.keen, Skill.ruthless))
 }
 
-test "rivals make headway on every wall, at every grade, from the pots of race 4" {
+test "rivals make headway on every wall, at every grade, with the player in the right pot" {
   set_time_limit(15m)
-  expect_headway_in(3, each(1..=99), each(Skill.gentle, Skill.keen, Skill.ruthless))
+  expect_headway_from(:right, each(1..=99), each(Skill.gentle, Skill.keen, Skill.ruthless))
 }
 
 test "all four vines make headway on the first screen, where they race by themselves" {
@@ -186,14 +186,14 @@ type Wall = Int where 1 <= it <= 99
 test "rivals make headway however the player weaves" (
   wall: Wall,
   skill: Skill,
-  round: Round,
+  players_pot: Pot,
   leans: [Lean; 16],
 ) {
   set_time_limit(5m)
   (_, diaries) = watch(wall, skill, race => {
     // Half of any lean still points upward, so that the player gets high enough to cast shade.
     Controls { sweep: Sweep.nearest(170, leans[race.tick * 16 / courtyard.sunset] / 2) }
-  }, round: round)
+  }, players_pot: players_pot)
 
   expect_headway(diaries[1..])
 }

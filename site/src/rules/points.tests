@@ -1,6 +1,6 @@
 import ./courtyard
 import ./film { film_holding_up, film_of_shading }
-import ./pots { Round }
+import ./pots { Pot }
 import ./report { race_with_ends }
 import ./rival { Skill }
 
@@ -30,8 +30,8 @@ test "the places score when nobody arrives, but there's no bonus" {
   expect card.map(score => score.points()) == [2, 5, 1, 3]
 }
 
-fn points_holding_up(wall: Int, skill: Skill, round: Round = 0) -> List<Int> {
-  var race = Race(wall, round: round)
+fn points_holding_up(wall: Int, skill: Skill, players_pot: Pot = :left) -> List<Int> {
+  var race = Race(wall, players_pot: players_pot)
   var film = Film(race)
   film_holding_up(edit race, edit film, skill, _ => false)
   card_for(race, film).map(score => score.points())
@@ -41,5 +41,5 @@ test "whole races are scored by their places and their Shading" {
   set_time_limit(120s)
   expect points_holding_up(8, :keen) == [1, 5, 5, 2]
   expect points_holding_up(1, :gentle) == [5, 2, 1, 5]
-  expect points_holding_up(2, :gentle, round: 1) == [5, 5, 2, 1]
+  expect points_holding_up(2, :gentle, players_pot: :second) == [5, 5, 2, 1]
 }

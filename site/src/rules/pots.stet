@@ -1,5 +1,5 @@
 // Which vine starts from which pot.
-import ./species { Species }
+import ./species { Species, player }
 
 // The left pot is nearest the morning sun, and furthest from it all afternoon.
 pub table Pot | label: Str {
@@ -9,40 +9,50 @@ pub table Pot | label: Str {
   right       | "right"
 }
 
-// A season has a round for each pot. They're counted from 0, and a single race is like round 0.
+// A season has a round for each pot. They're counted from 0.
 pub const round_count = 4
 pub type Round = Int where 0 <= it < round_count
 
-pub fn pot_of(species: Species, round: Round) -> Pot {
-  claim if round == 0 { Int(result) == Int(species) }
+// The player's pot decides all the others.
+pub fn pot_of(species: Species, players_pot: Pot) -> Pot {
+  claim if species == player { result == players_pot }
+  claim if players_pot == :left { Int(result) == Int(species) }
 
-  Pot.all[(Int(species) + round) % Pot.all.size]
+  Pot.all[(Int(species) + Int(players_pot)) % Pot.all.size]
 }
 
-// Each vine moves one pot to the right in each round, and the rightmost goes to the far left.
-pub proof fn moves_right(species: Species, round: Round, next: Round) {
-  spec (before, after) = (pot_of(species, round), pot_of(species, next))
-  claim if next == round + 1 {
-    if before == :right { after == :left } else { Int(after) == Int(before) + 1 }
-  }
+// The row goes round from the right pot to the left one.
+spec fn is_next(before: Pot, after: Pot) -> Bool {
+  if before == :right { after == :left } else { Int(after) == Int(before) + 1 }
+}
+
+pub proof fn rivals_keep_their_order(players_pot: Pot) {
+  claim is_next(players_pot, pot_of(:bean, players_pot))
+  claim is_next(pot_of(:bean, players_pot), pot_of(:bindweed, players_pot))
+  claim is_next(pot_of(:bindweed, players_pot), pot_of(:susan, players_pot))
+}
+
+// When the player moves one pot to the right, so does every vine.
+pub proof fn moves_right(species: Species, before: Pot, after: Pot) {
+  claim if is_next(before, after) { is_next(pot_of(species, before), pot_of(species, after)) }
 }
 
 pub proof fn is_fair(species: Species, other: Species, pot: Pot) {
-  // A vine starts from each pot in just one round.
-  claim any round: Round { pot_of(species, round) == pot }
-  claim every round: Round {
-    every later: Round {
-      round == later or pot_of(species, round) != pot_of(species, later)
+  // Just one of the player's pots puts a vine in this one.
+  claim any players_pot: Pot { pot_of(species, players_pot) == pot }
+  claim every one: Pot {
+    every another: Pot {
+      one == another or pot_of(species, one) != pot_of(species, another)
     }
   }
 
   // No two vines ever share a pot.
-  claim every round: Round {
-    species == other or pot_of(species, round) != pot_of(other, round)
+  claim every players_pot: Pot {
+    species == other or pot_of(species, players_pot) != pot_of(other, players_pot)
   }
 }
 
 // The vines from left to right.
-pub fn line_up(round: Round) -> List<Species> {
-  Species.all.sorted_by(species => Int(pot_of(species, round)))
+pub fn line_up(players_pot: Pot) -> List<Species> {
+  Species.all.sorted_by(species => Int(pot_of(species, players_pot)))
 }

@@ -1,6 +1,6 @@
 test line_up {
-  0 => [:glory, :bean, :bindweed, :susan]
-  1 => [:susan, :glory, :bean, :bindweed]
-  2 => [:bindweed, :susan, :glory, :bean]
-  3 => [:bean, :bindweed, :susan, :glory]
+  :left   => [:glory, :bean, :bindweed, :susan]
+  :second => [:susan, :glory, :bean, :bindweed]
+  :third  => [:bindweed, :susan, :glory, :bean]
+  :right  => [:bean, :bindweed, :susan, :glory]
 }

@@ -2,7 +2,7 @@
 import ./courtyard
 import ./daylight { Daylight, Sun, blade_of }
 import ./plant { ticks_to_bloom }
-import ./pots { Pot, Round, pot_of }
+import ./pots { Pot, pot_of }
 import ./rays { Blade, harvest, meets, ray_count }
 import ./shoot { Controls, keeps_to_forecast }
 import ./species { Species }
@@ -16,7 +16,7 @@ const foot_of_top = courtyard.patch_level + 5.0
 pub type Race {
   pub readonly trellis: List<Support>,
   // This decides who started from which pot.
-  pub readonly round: Round,
+  pub readonly players_pot: Pot,
   pub readonly tick: Int = 0,
   // These are in the order of the species.
   pub readonly vines: List<Vine>,
@@ -51,14 +51,16 @@ spec fn is_some_leaf(blade: Blade, vines: [Vine], sun: Sun) -> Bool {
   }
 }
 
-pub fn Race.new(wall_number: Int, round: Round = 0) -> Race {
+pub fn Race.new(wall_number: Int, players_pot: Pot = :left) -> Race {
   claim every vine in result.vines { vine.ledger.light == 0 }
-  claim result.round == round
-  claim every vine in result.vines { vine.shoot.is_planted_in(pot_of(vine.species(), round)) }
+  claim result.players_pot == players_pot
+  claim every vine in result.vines {
+    vine.shoot.is_planted_in(pot_of(vine.species(), players_pot))
+  }
 
   supports = trellis.build(wall_number)
-  vines = Species.all.map(species => Vine(species, pot_of(species, round), supports))
-  Race { trellis: supports, round, vines, daylight: shine(vines, 0) }
+  vines = Species.all.map(species => Vine(species, pot_of(species, players_pot), supports))
+  Race { trellis: supports, players_pot, vines, daylight: shine(vines, 0) }
 }
 
 // Every leaf becomes one blade, and there are no others.
@@ -84,7 +86,7 @@ fn shine(vines: [Vine], tick: Int) -> Daylight {
 
 pub fn Race.vine(self, species: Species) -> read Vine { @vines[Int(species)] }
 
-pub fn Race.pot(self, species: Species) -> Pot { pot_of(species, @round) }
+pub fn Race.pot(self, species: Species) -> Pot { pot_of(species, @players_pot) }
 
 pub fn Race.has_arrived(self, species: Species) -> Bool { @arrivals.has(species) }
 
@@ -98,7 +100,9 @@ pub fn Race.is_over(self) -> Bool {
 // leaves still cast shade.
 pub fn Race.advance(edit self, controls: [Controls]) {
   require controls.size == @vines.size
-  claim @tick == old @tick + 1 and identical(@trellis, old @trellis) and @round == old @round
+  claim @tick == old @tick + 1
+    and identical(@trellis, old @trellis)
+    and @players_pot == old @players_pot
 
   // A vine that's racing gains just the light of the rays that stopped at its own leaves.
   claim every index, before in old @vines {

@@ -14,20 +14,20 @@ pub fn staged(
   vines: [Vine],
   tick: Int,
   arrivals: Map<Species, Int> = Map(),
-  round: Round = 0,
+  players_pot: Pot = :left,
 ) -> Race {
-  Race { trellis: supports, round, tick, vines, daylight: shine(vines, tick), arrivals }
+  Race { trellis: supports, players_pot, tick, vines, daylight: shine(vines, tick), arrivals }
 }
 
-test "each round plants the vines one pot further on, and leaves the trellis as it is" {
-  (round, across) = each(
-    (0, [140.0, 380.0, 620.0, 860.0]),
-    (1, [380.0, 620.0, 860.0, 140.0]),
-    (2, [620.0, 860.0, 140.0, 380.0]),
-    (3, [860.0, 140.0, 380.0, 620.0]),
+test "the rivals are planted to the right of the player, and the trellis stays as it is" {
+  (players_pot, across) = each(
+    (Pot.left, [140.0, 380.0, 620.0, 860.0]),
+    (Pot.second, [380.0, 620.0, 860.0, 140.0]),
+    (Pot.third, [620.0, 860.0, 140.0, 380.0]),
+    (Pot.right, [860.0, 140.0, 380.0, 620.0]),
   )
 
-  race = Race(7, round: round)
+  race = Race(7, players_pot: players_pot)
   expect race.trellis == Race(7).trellis
   for index, vine in race.vines {
     rim = Vector { x: across[index], y: 1160.0 }
@@ -37,7 +37,7 @@ test "each round plants the vines one pot further on, and leaves the trellis as 
 }
 
 test "a seedling's first tick of light buys its first unit" {
-  var race = Race(1, round: each(0..4))
+  var race = Race(1, players_pot: Pot.all[each(0..4)])
   race.advance([reach_up; 4])
   for vine in race.vines {
     expect light_per_unit <= vine.ledger.light < 2 * light_per_unit
@@ -97,7 +97,9 @@ test "no steering makes more stem than the light has paid for" (moves: [Controls
 test "four vines that are steered at random keep within the limits all day" {
   set_time_limit(5m)
   wall = each(1..=12)
-  var race = Race(wall, round: each(0..4)), rng = random.new(wall), controls = [Controls {}; 4]
+  var race = Race(wall, players_pot: Pot.all[each(0..4)])
+  var rng = random.new(wall)
+  var controls = [Controls {}; 4]
   var referee = Referee(race)
   while not race.is_over() {
     // Each vine changes its sweep about twice a second, and lets go about every ten.
@@ -116,7 +118,7 @@ test "four vines that are steered at random keep within the limits all day" {
   // The steering has to get somewhere, or the referee would have little to check. Just one vine
   // lets go so low on its first cane that no sweep of its own happens on the way up.
   for vine in race.vines {
-    if (wall, race.round, vine.species()) == (1, 3, :glory) {
+    if (wall, race.players_pot, vine.species()) == (1, :right, :glory) {
       way_up = headway.best_sweep(vine.shoot, race.trellis) else panic("no wall has a dead end")
       expect headway.of_sweep(way_up, vine.shoot, race.trellis) == :climb
     } else {

@@ -1,4 +1,4 @@
-import ./pots { Round }
+import ./pots { Pot }
 import ./race { staged }
 import ./rival { Skill }
 import ./shoot { Controls }
@@ -91,14 +91,14 @@ pub fn race_with_ends(
   ends: [Point],
   tick: Int,
   arrivals: Map<Species, Int> = Map(),
-  round: Round = 0,
+  players_pot: Pot = :left,
 ) -> Race {
   vines = Species.all.map(species => {
     (x, y) = ends[Int(species)]
     vine_ending_at(species, Vector { x: F64(x), y: F64(y) })
   })
 
-  staged(trellis.build(1), vines, tick, arrivals: arrivals, round: round)
+  staged(trellis.build(1), vines, tick, arrivals: arrivals, players_pot: players_pot)
 }
 
 // The other two vines are still in their pots.
@@ -124,17 +124,17 @@ test places_at_sunset {
 }
 
 // Your stem ends just as far from the patch as Black-eyed Susan's.
-fn tied_places(round: Round) -> (Int, Int) {
+fn tied_places(players_pot: Pot) -> (Int, Int) {
   ends = [(560, 64), (380, 900), (620, 800), (180, 56)]
-  race = race_with_ends(ends, courtyard.sunset, round: round)
+  race = race_with_ends(ends, courtyard.sunset, players_pot: players_pot)
   (place(race, player), place(race, :susan))
 }
 
 test tied_places {
-  0 => (1, 2)
-  1 => (2, 1)
-  2 => (2, 1)
-  3 => (2, 1)
+  :left   => (1, 2)
+  :second => (2, 1)
+  :third  => (2, 1)
+  :right  => (2, 1)
 }
 
 test "vines at the top are 99% up, however near the patch they are" {
@@ -171,21 +171,21 @@ fn is_listed_before(one: Runner, other: Runner, is_left: Bool) -> Bool {
   one.squared_distance() < other.squared_distance()
 }
 
-// The pots of the four species in each round, counted from the left.
+// The pots of the four species for each of the player's, counted from the left.
 const pot_numbers = [[1, 2, 3, 4], [2, 3, 4, 1], [3, 4, 1, 2], [4, 1, 2, 3]]
 
-fn expect_model_order(runners: [Runner], second: Int, round: Round) {
+fn expect_model_order(runners: [Runner], second: Int, players_pot: Pot) {
   var arrivals = Map<Species, Int>()
   for index, runner in runners {
     if runner.arrived is some(ago) { arrivals[Species.all[index]] = 60 * (second - ago) }
   }
 
   ends = runners.map(runner => (690 - 4 * second + runner.right_of_patch(), runner.level.y))
-  race = race_with_ends(ends, 60 * second, arrivals: arrivals, round: round)
+  race = race_with_ends(ends, 60 * second, arrivals: arrivals, players_pot: players_pot)
   for index, runner in runners {
     var listed_before = 0, placed_before = 0
     for other_index, other in runners {
-      is_left = pot_numbers[round][other_index] < pot_numbers[round][index]
+      is_left = pot_numbers[Int(players_pot)][other_index] < pot_numbers[Int(players_pot)][index]
       if not is_listed_before(other, runner, is_left) { continue }
       listed_before += 1
       if runner.arrived is none or runner.arrived != other.arrived { placed_before += 1 }
@@ -200,9 +200,13 @@ test "the standings and places are those of a plain model, wherever the vines ar
   runners: [Runner; 4],
   second: Second,
 ) {
-  for round in 0..4 {
-    expect_model_order(runners, second, round)
-    expect_model_order(runners.map(runner => Runner { ..runner, arrived: none }), second, round)
+  for players_pot in Pot.all {
+    expect_model_order(runners, second, players_pot)
+    expect_model_order(
+      runners.map(runner => Runner { ..runner, arrived: none }),
+      second,
+      players_pot,
+    )
   }
 }
 

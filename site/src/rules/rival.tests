@@ -60,8 +60,8 @@ fn cane(foot: Vector, top: Vector) -> Support { Support { kind: :cane, foot, top
 
 // A vine that has grown in a straight line from its pot to this point.
 fn grown_to(species: Species, end: Vector) -> Vine {
-  route = [cane(courtyard.rim(pot_of(species, 0)), end); 4]
-  var vine = Vine(species, pot_of(species, 0), route)
+  route = [cane(courtyard.rim(pot_of(species, :left)), end); 4]
+  var vine = Vine(species, pot_of(species, :left), route)
   while vine.shoot.activity == :twining { vine.advance(400, Controls {}, route, 0) }
   vine
 }
@@ -81,14 +81,14 @@ fn side_chosen(
   tick: Int = courtyard.noon,
 ) -> Side {
   (step, outward) = if neighbor_side == :left { (-1, -1.0) } else { (1, 1.0) }
-  pot = courtyard.rim(pot_of(chooser, 0))
+  pot = courtyard.rim(pot_of(chooser, :left))
   fork = [-1.0, 1.0].map(side => {
     level = pot - Vector { y: 100.0 + rise }
     cane(level + Vector { x: gap * side }, level + Vector { x: 60.0 * side, y: -100.0 })
   })
 
   supports = trellis.build(1)[..4] + fork
-  var vines = Species.all.map(species => Vine(species, pot_of(species, 0), supports))
+  var vines = Species.all.map(species => Vine(species, pot_of(species, :left), supports))
 
   // It climbs the last 15 by itself, so that it gets to the top with a sweep of its own.
   while vines[Int(chooser)].shoot.hold.at.y > pot.y - 85.0 {
@@ -162,7 +162,7 @@ test "a rival lets go of a shaded cane for a sunny one, and otherwise keeps hold
   var supports =
     trellis.build(1)[..4] + [cane(pot + Vector { x: 70.0 }, pot + Vector { x: 70.0, y: -300.0 })]
   supports[2] = cane(pot, pot + Vector { y: -300.0 })
-  var vines = Species.all.map(species => Vine(species, pot_of(species, 0), supports))
+  var vines = Species.all.map(species => Vine(species, pot_of(species, :left), supports))
   if is_shaded {
     vines[1] = grown_to(:bean, pot + Vector { x: 20.0, y: -330.0 })
   }

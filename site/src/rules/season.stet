@@ -1,7 +1,7 @@
 // Four races against one grade of rival, and the table that they add up to.
 import json { Json }
 import ./points { Card }
-import ./pots { Round, round_count }
+import ./pots { Pot, Round, round_count }
 import ./race { Race }
 import ./report
 import ./rival { Skill }
@@ -40,9 +40,9 @@ pub fn Season.round(self) -> Round {
 pub fn Season.wall(self) -> WallNumber { wall_after(@first_wall, @round()) }
 
 pub fn Season.next_race(self) -> Race {
-  claim result.round == @cards.size
+  claim Int(result.players_pot) == @cards.size
 
-  Race(@wall(), round: @round())
+  Race(@wall(), players_pot: Pot.all[@round()])
 }
 
 pub fn Season.add(edit self, card: Card) {
