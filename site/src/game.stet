@@ -89,7 +89,7 @@ pub fn continue_season(id: Str) {
 }
 
 fn begin(next: Phase) {
-  @race = @season?.next_race() else Race(@contest.wall)
+  @race = @season.map(season => season.next_race(season.usual_pot())) else Race(@contest.wall)
   @film = Film(@race)
   @season_after = none
   @ticks_due = 0.0
@@ -119,7 +119,7 @@ pub fn pass_time(seconds: F64) {
 fn finish() {
   @phase = :finished
   raced = @season else return
-  scored = saved.score_race(raced, points.card_for(@race, @film))
+  scored = saved.score_race(raced, @race.players_pot, points.card_for(@race, @film))
   @has_counted = scored is not none
   @season_after = scored else saved.find_season(raced.id)
   if @finished_season?.champions().has(player) == true { sound.play_fanfare() }

@@ -52,21 +52,24 @@ pub fn wait_for_results(tab: BrowserTab) {
 }
 
 // A season as the browser keeps it. Each card has four places in the order of the species, and a
-// "+" follows any that had the bonus, as in "1 2 3+ 4".
-pub fn season_text(first_wall: Int, skill: Str, cards: [Str]) -> Text {
+// "+" follows any that had the bonus, as in "1 2 3+ 4". With no `pots`, it's as it was saved before
+// they could be chosen.
+pub fn season_text(first_wall: Int, skill: Str, cards: [Str], pots: Str = "") -> Text {
   listed = cards.map(card => {
     scores =
       card.split(' ').list().map(word => "\{\"place\":{word[..1]},\"has_bonus\":{word.size > 1}}")
     "[{scores.join(",")}]"
   })
 
+  order = if pots.is_empty() { "" } else { "\"pots\":[\"{pots.replace(" ", `","`)}\"]," }
   `{"season":{"id":"kept",`
+    + order
     + "\"first_wall\":{first_wall},\"skill\":\"{skill}\",\"cards\":[{listed.join(",")}]}}"
 }
 
-pub fn open_with_season(first_wall: Int, skill: Str, cards: [Str]) -> BrowserTab {
+pub fn open_with_season(first_wall: Int, skill: Str, cards: [Str], pots: Str = "") -> BrowserTab {
   tab = open_game()
-  tab.store(:local, "season", season_text(first_wall, skill, cards))
+  tab.store(:local, "season", season_text(first_wall, skill, cards, pots: pots))
   tab.reload()
   tab
 }

@@ -2,6 +2,7 @@
 import json { Json }
 import storage
 import ./rules/points { Card }
+import ./rules/pots { Pot }
 import ./rules/records { Record, SeasonRecord }
 import ./rules/report
 import ./rules/rival { Skill }
@@ -36,8 +37,8 @@ pub fn find_season(id: Str) -> Season? { @scorebook.value.find(id) }
 pub fn abandon_season(id: Str) { @scorebook.change(it => it.abandon(id)) }
 
 // Returns the season with this race scored, or none if the race doesn't count.
-pub fn score_race(raced: Season, card: Card) -> Season? {
-  scored = try @scorebook.change(it => it.score(raced, card))
+pub fn score_race(raced: Season, players_pot: Pot, card: Card) -> Season? {
+  scored = try @scorebook.change(it => it.score(raced, players_pot, card))
   if scored.is_over() {
     @season_records.change(it => records.add_season(edit it, scored))
   }

@@ -47,6 +47,16 @@ test "each race shows its wall and its pots, and marks the player's on the wall"
   for index, x in [140, 380, 620, 860] { expect shows(tab, x, 1155, is_blue) == (index == round) }
 }
 
+test "a race opens with the leftmost pot that the player hasn't had" {
+  tab = open_with_season(1, "keen", ["1 2 3 4"; 2], pots: "second left right third")
+  tab.click("Continue season")
+  expect tab.texts(css(".lead b")) == ["third pot"]
+  tab.click("Not now")
+  tab.store(:local, "season", season_text(1, "keen", ["1 2 3 4"], pots: "right second third left"))
+  tab.click("Continue season")
+  expect tab.texts(css(".lead b")) == ["left pot"]
+}
+
 test "starting again, leaving or reloading scores nothing, and the season waits at that race" {
   set_time_limit(120s)
   tab = open_with_season(1, "gentle", ["4 1 2+ 3"])
@@ -108,6 +118,9 @@ test "a saved season that can't be read is dropped, and the old times are kept" 
       season_text(1, "keen", ["1 2 3 5"]),
       season_text(1, "keen", ["1 2 3 4"; 4]),
       season_text(1, "keen", ["1 2 3 4"; 5]),
+      season_text(1, "keen", ["1 2 3 4"], pots: "third"),
+      season_text(1, "keen", ["1 2 3 4"; 2], pots: "third third left right"),
+      season_text(1, "keen", ["1 2 3 4"], pots: "urn second third right"),
     ),
   )
 

@@ -1,4 +1,5 @@
 // Which vine starts from which pot.
+import json { Json }
 import ./species { Species, player }
 
 // The left pot is nearest the morning sun, and furthest from it all afternoon.
@@ -9,9 +10,14 @@ pub table Pot | label: Str {
   right       | "right"
 }
 
+pub Pot is Json
+
 // A season has a round for each pot. They're counted from 0.
 pub const round_count = 4
 pub type Round = Int where 0 <= it < round_count
+
+// The player's pot in each round.
+pub type PotOrder = List<Pot> where it.size == round_count and Pot.all.all(pot => it.has(pot))
 
 // The player's pot decides all the others.
 pub fn pot_of(species: Species, players_pot: Pot) -> Pot {

@@ -1,6 +1,7 @@
 // The one unfinished season that's kept. Any tab may write in it, with news that's out of date.
 import json { Json }
 import ./points { Card }
+import ./pots { Pot }
 import ./season { Season }
 import ./species { Species }
 
@@ -34,16 +35,20 @@ pub fn Scorebook.abandon(edit self, id: Str) {
 
 // `raced` is the season as it stood before this race. Returns it with the race scored, or none if
 // the race doesn't count.
-pub fn Scorebook.score(edit self, raced: Season, card: Card) -> Season? {
-  // A race counts just if it's the one that the kept season is waiting at.
+pub fn Scorebook.score(edit self, raced: Season, players_pot: Pot, card: Card) -> Season? {
+  // A race counts just if it's the one that the kept season is waiting at, from a pot that's left.
   claim (result is not none)
-    == (old @season is some(kept) and kept.id == raced.id and kept.cards.size == raced.cards.size)
+    == (old @season is some(kept)
+      and kept.id == raced.id
+      and kept.cards.size == raced.cards.size
+      and kept.can_choose(players_pot))
   claim if result is none { identical(self, old self) }
 
-  // Then it adds its own points and no others, and the season is kept unless that was its last
-  // race.
+  // Then it adds its own points and uses up its own pot, and no others. The season is kept unless
+  // that was its last race.
   claim if result is some(after) and old @season is some(before) {
     after.cards == before.cards + [card]
+      and after.pots_had() == before.pots_had() + [players_pot]
       and (after.id, after.first_wall, after.skill) == (before.id, before.first_wall, before.skill)
       and (if after.cards.size == 4 { @season is none } else { @season == after })
       and every species: Species {
@@ -52,19 +57,21 @@ pub fn Scorebook.score(edit self, raced: Season, card: Card) -> Season? {
   }
 
   var kept = try @find(raced.id)
-  if kept.cards.size != raced.cards.size { return none }
-  kept.add(card)
+  if kept.cards.size != raced.cards.size or not kept.can_choose(players_pot) { return none }
+  kept.add(card, players_pot)
   @season = if kept.is_over() { none } else { kept }
   kept
 }
 
-spec fn counts_again(book: Scorebook, raced: Season, first: Card, second: Card) -> Bool {
+type Finish = (Pot, Card)
+
+spec fn counts_again(book: Scorebook, raced: Season, first: Finish, second: Finish) -> Bool {
   var written = book
-  _ = written.score(raced, first)
-  written.score(raced, second) is not none
+  _ = written.score(raced, first.0, first.1)
+  written.score(raced, second.0, second.1) is not none
 }
 
-// Of two tabs that finish the same race, the second changes nothing.
-pub proof fn counts_once(book: Scorebook, raced: Season, first: Card, second: Card) {
+// Of two tabs that finish the same race, the second changes nothing, even from another pot.
+pub proof fn counts_once(book: Scorebook, raced: Season, first: Finish, second: Finish) {
   claim not counts_again(book, raced, first, second)
 }

@@ -1,14 +1,14 @@
 // Four races against one grade of rival, and the table that they add up to.
 import json { Json }
 import ./points { Card }
-import ./pots { Pot, Round, round_count }
+import ./pots { Pot, PotOrder, Round, pot_of, round_count }
 import ./race { Race }
 import ./report
 import ./rival { Skill }
 import ./species { Species, player }
 import ./trellis { WallNumber, wall_after }
 
-// Only the cards are kept. The totals and the next race are worked out from those.
+// Only the cards and the pots are kept. The totals and the next race are worked out from those.
 pub type Season {
   // This tells a season from another with the same walls and rivals.
   pub readonly id: Text,
@@ -16,6 +16,9 @@ pub type Season {
   pub readonly skill: Skill,
   // There's one for each race that has been scored.
   pub readonly cards: List<Card>,
+  // The pots that the player has had come first, one for each card, and then those that are left.
+  // A season that was saved before pots could be chosen had them from left to right.
+  pub readonly pots: PotOrder = [:left, :second, :third, :right],
 }
   claim @cards.size <= round_count
 
@@ -23,7 +26,7 @@ pub Season is Json
 
 pub fn Season.new(id: Str, first_wall: WallNumber, skill: Skill) -> Season {
   claim every species: Species { result.total(species) == 0 }
-  claim result.cards.is_empty()
+  claim result.cards.is_empty() and result.pots == Pot.all
 
   Season { id, first_wall, skill, cards: [] }
 }
@@ -39,20 +42,47 @@ pub fn Season.round(self) -> Round {
 
 pub fn Season.wall(self) -> WallNumber { wall_after(@first_wall, @round()) }
 
-pub fn Season.next_race(self) -> Race {
-  claim Int(result.players_pot) == @cards.size
+// The player's pot in each race that has been scored.
+pub fn Season.pots_had(self) -> [Pot] { @pots[..@cards.size] }
 
-  Race(@wall(), players_pot: Pot.all[@round()])
+pub fn Season.can_choose(self, pot: Pot) -> Bool { not @pots_had().has(pot) }
+
+// The pot that's chosen until the player chooses another.
+pub fn Season.usual_pot(self) -> Pot {
+  require not @is_over()
+  claim @can_choose(result)
+  claim every pot: Pot { Int(pot) >= Int(result) or not @can_choose(pot) }
+
+  // A player who never chooses goes from left to right.
+  claim if @pots_had() == Pot.all[..@cards.size] { Int(result) == @cards.size }
+
+  Pot.all.first_where(pot => @can_choose(pot)) else panic("there's a pot for each round")
 }
 
-pub fn Season.add(edit self, card: Card) {
-  require not @is_over()
+// Whatever the player chooses, no vine starts from a pot twice, and by the end each has had all.
+pub proof fn gives_each_pot_once(season: Season, species: Species, pot: Pot) {
+  spec starts = season.pots_had().count(players_pot => pot_of(species, players_pot) == pot)
+  claim starts <= 1
+  claim if season.is_over() { starts == 1 }
+}
+
+pub fn Season.next_race(self, players_pot: Pot) -> Race {
+  require @can_choose(players_pot)
+  claim result.players_pot == players_pot
+
+  Race(@wall(), players_pot: players_pot)
+}
+
+pub fn Season.add(edit self, card: Card, players_pot: Pot) {
+  require not @is_over() and @can_choose(players_pot)
   claim @cards == old @cards + [card]
+  claim @pots_had() == old @pots_had() + [players_pot]
   claim @id == old @id and @first_wall == old @first_wall and @skill == old @skill
   claim every species: Species {
     @total(species) == old @total(species) + card[Int(species)].points()
   }
 
+  @pots.swap(@round(), @pots.find(players_pot) else panic("a season has every pot"))
   @cards.push(card)
 }
 

@@ -26,12 +26,38 @@ test "a season goes round from the last wall to the first, and round the pots" {
   var season = Season("a", 98, :keen)
   for round, wall in [98, 99, 1, 2] {
     expect not season.is_over() and season.wall() == wall
-    race = season.next_race()
+    race = season.next_race(season.usual_pot())
     expect race.trellis == trellis.build(wall) and Int(race.pot(:glory)) == round
-    season.add(card_of([1, 2, 3, 4]))
+    season.add(card_of([1, 2, 3, 4]), race.players_pot)
   }
 
   expect season.is_over()
+}
+
+// The pots that are left after races from these, and the one that the next race opens with.
+fn choice_after(had: [Pot]) -> (List<Pot>, Pot) {
+  var season = Season("a", 1, :gentle)
+  for pot in had { season.add(card_of([1, 2, 3, 4]), pot) }
+  (Pot.all.filter(pot => season.can_choose(pot)), season.usual_pot())
+}
+
+test choice_after {
+  []                       => ([:left, :second, :third, :right], :left)
+  [:third]                 => ([:left, :second, :right], :left)
+  [:left, :right]          => ([:second, :third], :second)
+  [:right, :left]          => ([:second, :third], :second)
+  [:second, :right, :left] => ([:third], :third)
+}
+
+test "in each of the 24 orders that can be chosen, every vine is planted once in every pot" {
+  var season = Season("a", 1, :gentle), roots = [List<F64>(); 4]
+  for pick in [each(0..4), each(0..3), each(0..2), 0] {
+    pot = Pot.all.filter(one => season.can_choose(one))[pick]
+    for index, vine in season.next_race(pot).vines { roots[index].push(vine.shoot.tip.x) }
+    season.add(card_of([1, 2, 3, 4]), pot)
+  }
+
+  for across in roots { expect [140.0, 380.0, 620.0, 860.0].all(x => across.has(x)) }
 }
 
 test "of two equal totals, the one with more first places leads" {
@@ -70,7 +96,7 @@ test "the table is that of a tally that's kept race by race" (races: [[(Place, B
   // A point is worth ten first places, so that one number orders the vines.
   var season = Season("a", 1, :gentle), tally = [0; 4]
   for race in races {
-    season.add(race.map(((place, has_bonus)) => Score { place, has_bonus }))
+    season.add(race.map(((place, has_bonus)) => Score { place, has_bonus }), season.usual_pot())
     for index, (place, has_bonus) in race {
       tally[index] += [51, 30, 20, 10][place - 1] + (if has_bonus { 20 } else { 0 })
     }
