@@ -107,23 +107,31 @@ progress::-moz-progress-bar { background: var(--flower, var(--sun)) }
 
 .record { font-size: 0.85rem; color: var(--sage); text-align: center }
 
-.line-up { display: grid; grid-template-columns: repeat(4, 1fr); gap: 6px; padding: 0; list-style: none }
-.line-up li {
+.pot-choice { display: grid; gap: 6px }
+.line-up { display: grid; grid-template-columns: repeat(4, minmax(0, 1fr)); gap: 6px }
+.line-up button {
   display: grid;
   place-content: start center;
   justify-items: center;
   gap: 2px;
-  margin: 0;
   padding: 8px 2px;
   border-radius: 10px;
   font-size: 0.8rem;
   line-height: 1.2;
   text-align: center;
+  white-space: normal;
   color: var(--flower);
-  background: #ffffff0e;
+  background: #ffffff18;
+  touch-action: manipulation;
 }
+.line-up button:hover { background: #ffffff30 }
 .line-up svg { width: 24px; height: 24px }
-.line-up .glory { color: #fff; background: #2563ff }
+.line-up small { display: flex; align-items: center; gap: 3px; height: 24px; font-size: 1em; color: var(--sage) }
+.line-up small svg { width: 14px; height: 14px }
+.line-up button.glory { color: #fff; background: #2563ff }
+
+/* A pot that the player has had still has to show which rival is in it. */
+.line-up button:disabled { opacity: 1; background: none; outline: 1px dashed #ffffff38; outline-offset: -1px }
 
 .ceremony {
   padding: 12px;

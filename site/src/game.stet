@@ -3,6 +3,7 @@ import page
 import ./rules/courtyard { ticks_per_second }
 import ./rules/film { Film }
 import ./rules/points
+import ./rules/pots { Pot }
 import ./rules/race { Race }
 import ./rules/records { Record }
 import ./rules/report
@@ -63,13 +64,21 @@ pub fn change_wall(step: Int) {
   leave()
 }
 
+pub fn choose_pot(pot: Pot) { begin(:ready, chosen: pot) }
+
 pub fn start() {
-  begin(:racing)
+  begin(:racing, chosen: @race.players_pot)
   sound.play_start()
 }
 
+// The choice of pot is kept, unless another tab has moved the season on from this race.
 pub fn start_again() {
-  if @season is some(season) { continue_season(copy season.id) } else { start() }
+  raced = @season else return start()
+  if saved.find_season(raced.id) == raced {
+    choose_pot(@race.players_pot)
+  } else {
+    continue_season(copy raced.id)
+  }
 }
 
 pub fn leave() {
@@ -88,8 +97,14 @@ pub fn continue_season(id: Str) {
   begin(if @season is none { :welcome } else { :ready })
 }
 
-fn begin(next: Phase) {
-  @race = @season.map(season => season.next_race(season.usual_pot())) else Race(@contest.wall)
+// The race on the wall is all that remembers a choice of pot, until it's scored.
+fn begin(next: Phase, chosen: Pot? = none) {
+  @race = if @season is some(season) {
+    season.next_race(chosen else season.usual_pot())
+  } else {
+    Race(@contest.wall)
+  }
+
   @film = Film(@race)
   @season_after = none
   @ticks_due = 0.0

@@ -74,4 +74,7 @@ pub fn open_with_season(first_wall: Int, skill: Str, cards: [Str], pots: Str = "
   tab
 }
 
+// The pots are numbered from 1, on the left.
+pub fn pot_button(number: Int) -> Text { css(".line-up button:nth-child({number})") }
+
 pub fn season_offer(tab: BrowserTab) -> Text { tab.texts(css(".season-offer p"))[0] }

@@ -2,7 +2,7 @@
 import icons { Icon }
 import widgets/dialog
 import ./game
-import ./rules/pots { round_count }
+import ./rules/pots { Pot, round_count }
 import ./rules/report
 import ./rules/season { Season }
 import ./rules/species { player }
@@ -43,15 +43,11 @@ pub view SeasonOffer() {
 
 pub view LineUp(season: Season) {
   <h1>{race_title(season)}</h1>
-  <p class="lead">
+  <p class="lead" aria-live="polite">
     "Wall {season.wall()}, against {season.skill.name} rivals. You start from the "
     <b class="glory">"{game.race.pot(player).label} pot"</b> "."
   </p>
-  <ol class="line-up" aria-label="The pots, from the left">
-    for species in pots.line_up(game.race.players_pot) {
-      <li class={species.name}><Icon name={icons.sprout}/><b>{report.name(species)}</b></li>
-    }
-  </ol>
+  <PotChoice season={season}/>
   <div class="actions">
     <button class="primary large" autofocus on.click={game.start()}>"Start the race"</button>
     <button class="large" on.click={game.leave()}>"Not now"</button>
@@ -59,4 +55,37 @@ pub view LineUp(season: Season) {
   <p class="record">
     "Places score 5, 3, 2 and 1. Of the vines that arrive, the one with the most Shading gets 2 more."
   </p>
+}
+
+view PotChoice(season: Season) {
+  live line_up = pots.line_up(game.race.players_pot)
+
+  <section class="pot-choice">
+    <div class="line-up" role="group" aria-label="The pots, from the left">
+      for pot in Pot.all {
+        species = @line_up[Int(pot)]
+        <button
+          class="plain {species.name}"
+          aria-label="The {pot.label} pot: {report.name(species)}"
+          aria-pressed={species == player}
+          disabled={not season.can_choose(pot)}
+          on.click={game.choose_pot(pot)}
+        >
+          if season.can_choose(pot) {
+            <Icon name={icons.sprout}/>
+          } else {
+            <small><Icon name={icons.lock}/>"Used"</small>
+          }
+          <b>{report.name(species)}</b>
+        </button>
+      }
+    </div>
+    <p class="record">
+      if season.round() == round_count - 1 {
+        "This is the only pot that you haven't had."
+      } else {
+        "Click or tap a pot to choose it. You get each once."
+      }
+    </p>
+  </section>
 }

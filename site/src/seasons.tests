@@ -1,5 +1,7 @@
-import test_tabs { css, open_blank_tab, role, wait }
-import ./playing { is_blue, open_game, open_with_season, season_offer, season_text, shows }
+import test_tabs { BrowserTab, css, open_blank_tab, role, wait }
+import ./playing {
+  is_blue, open_game, open_with_season, pot_button, season_offer, season_text, shows,
+}
 
 with test_tabs
 
@@ -34,7 +36,7 @@ test "each race shows its wall and its pots, and marks the player's on the wall"
   expect tab.texts(css("h1")) == ["Race {round + 1} of 4"]
   expect tab.texts(css(".lead"))
     == ["Wall {wall}, against keen rivals. You start from the {pot} pot."]
-  expect tab.texts(css(".line-up li")).join(", ") == order
+  expect tab.texts(css(".line-up b")).join(", ") == order
   for index, x in [140, 380, 620, 860] {
     expect shows(tab, x + 70, 1178, is_blue) == (index == round)
   }
@@ -55,6 +57,123 @@ test "a race opens with the leftmost pot that the player hasn't had" {
   tab.store(:local, "season", season_text(1, "keen", ["1 2 3 4"], pots: "right second third left"))
   tab.click("Continue season")
   expect tab.texts(css(".lead b")) == ["left pot"]
+}
+
+const pots_across = [140, 380, 620, 860]
+
+const line_ups = [
+  "You, Runner bean, Bindweed, Black-eyed Susan",
+  "Black-eyed Susan, You, Runner bean, Bindweed",
+  "Bindweed, Black-eyed Susan, You, Runner bean",
+  "Runner bean, Bindweed, Black-eyed Susan, You",
+]
+
+// The row, the sentence, the mark and the seedling all show this pot, and the race is waiting.
+fn expect_chosen(tab: BrowserTab, number: Int) {
+  wait(250ms)
+  expect tab.texts(css(".line-up b")).join(", ") == line_ups[number - 1]
+  expect tab.texts(css(".lead b")) == ["{["left", "second", "third", "right"][number - 1]} pot"]
+  for index, x in pots_across {
+    is_chosen = index + 1 == number
+    expect tab.attribute(pot_button(index + 1), "aria-pressed") == "{is_chosen}"
+    expect shows(tab, x + 70, 1178, is_blue) == is_chosen
+    expect shows(tab, x, 1160, is_blue) == is_chosen
+  }
+
+  expect tab.is_visible("Start the race")
+}
+
+// Call this as a race starts.
+fn expect_climbing_from(tab: BrowserTab, number: Int) {
+  tab.press("z")
+  wait(250ms)
+  for index, x in pots_across { expect shows(tab, x, 1155, is_blue) == (index + 1 == number) }
+}
+
+test "the screen follows each choice of pot, and the race starts from the last" {
+  set_time_limit(120s)
+  tab = open_game()
+  tab.click("Start a season")
+  expect_chosen(tab, 1)
+  for number in [3, 4, 4, 1, 2] {
+    tab.click(pot_button(number))
+    expect_chosen(tab, number)
+  }
+
+  tab.click("Start the race")
+  expect_climbing_from(tab, 2)
+}
+
+fn pots_on_offer(tab: BrowserTab) -> List<Int> {
+  [1, 2, 3, 4].filter(number => tab.is_enabled(pot_button(number)))
+}
+
+test "a pot that the player has had can't be chosen again, and the screen says so" {
+  set_time_limit(120s)
+  hint = css(".pot-choice p")
+  tab = open_with_season(1, "keen", ["1 2 3 4"; 2], pots: "third left second right")
+  tab.click("Continue season")
+  expect pots_on_offer(tab) == [2, 4]
+  expect tab.texts(css(".line-up :disabled small")) == ["Used", "Used"]
+  expect tab.texts(hint) == ["Click or tap a pot to choose it. You get each once."]
+
+  tab.click("Not now")
+  tab.store(
+    :local,
+    "season",
+    season_text(1, "keen", ["1 2 3 4"; 3], pots: "third left right second"),
+  )
+  tab.click("Continue season")
+  expect pots_on_offer(tab) == [2]
+  expect tab.texts(hint) == ["This is the only pot that you haven't had."]
+}
+
+test "starting again keeps the choice of pot, but leaving forgets it, and single races ignore it" {
+  set_time_limit(180s)
+  tab = open_game()
+  tab.click("Start a season")
+  tab.click(pot_button(3))
+  tab.click("Start the race")
+  tab.press("z")
+  wait(10s)
+  tab.press("z")
+  tab.press("p")
+  tab.click("Start again")
+  expect_chosen(tab, 3)
+  expect pots_on_offer(tab) == [1, 2, 3, 4]
+
+  tab.click("Not now")
+  tab.click("Start climbing")
+  expect_climbing_from(tab, 1)
+  tab.press("p")
+  tab.click("Leave the race")
+  expect season_offer(tab) == "Gentle rivals. Race 1 of 4 is next, and you have 0 points."
+  tab.click("Continue season")
+  expect_chosen(tab, 1)
+}
+
+test "a reload forgets the choice of pot, before the race or during it" {
+  set_time_limit(120s)
+  tab = open_with_season(1, "gentle", ["1 2 3 4"])
+  tab.click("Continue season")
+  tab.click(pot_button(4))
+  if each(false, true) { tab.click("Start the race") }
+  tab.reload()
+  tab.click("Continue season")
+  expect tab.texts(css(".lead b")) == ["second pot"] and pots_on_offer(tab) == [2, 3, 4]
+}
+
+test "starting again doesn't carry a choice to the next race, if another tab has scored this one" {
+  set_time_limit(120s)
+  tab = open_with_season(1, "gentle", [])
+  tab.click("Continue season")
+  tab.click(pot_button(3))
+  tab.click("Start the race")
+  pots = each("third second left right", "right second third left")
+  tab.store(:local, "season", season_text(1, "gentle", ["1 2 3 4"], pots: pots))
+  tab.press("p")
+  tab.click("Start again")
+  expect tab.texts(css("h1")) == ["Race 2 of 4"] and tab.texts(css(".lead b")) == ["left pot"]
 }
 
 test "starting again, leaving or reloading scores nothing, and the season waits at that race" {
