@@ -1,5 +1,6 @@
 // A race between four climbing vines. This file lays out the page, and hears its keys.
 import widgets/dialog
+import widgets/list_keys { Move }
 import widgets/shortcuts { Command }
 import ./ceremony { Petals }
 import ./game
@@ -22,6 +23,11 @@ const commands: List<Command<Shortcut>> = [
   Command { id: :pause, label: "Pause", keys: "p" },
 ]
 
+const pot_commands: List<Command<Move>> = [
+  Command { id: :previous, label: "Choose a pot further left", keys: "left" },
+  Command { id: :next, label: "Choose a pot further right", keys: "right" },
+]
+
 task pause_when_left {
   loop {
     await Window.wait_for(["blur", "visibilitychange"])
@@ -33,6 +39,11 @@ view Page() {
   var listener = shortcuts.Listener()
 
   fn press_key(event: KeyEvent) {
+    if game.phase == :ready and @listener.press(event, pot_commands) is some(move) {
+      // An arrow that's held down mustn't spin through the pots.
+      if not event.repeat { seasons.move_choice(move) }
+    }
+
     if game.phase != :racing { return }
     match @listener.press(event, commands) {
       // A Space that's held down mustn't drop each support as it's caught.

@@ -1,6 +1,7 @@
 // A season's part of the first screen, and the panel before each of its races.
 import icons { Icon }
 import widgets/dialog
+import widgets/list_keys { Move }
 import ./game
 import ./rules/pots { Pot, round_count }
 import ./rules/report
@@ -22,6 +23,14 @@ action ask_to_abandon(id: Text) {
   )
 
   if is_sure { saved.abandon_season(id) }
+}
+
+// This passes over the pots that the player has had, and goes round at the ends.
+pub fn move_choice(move: Move) {
+  season = game.season else return
+  from = Int(game.race.players_pot)
+  to = list_keys.item_after(move, from, Pot.all.size, :wrap, at => season.can_choose(Pot.all[at]))
+  game.choose_pot(Pot.all[to else from])
 }
 
 pub view SeasonOffer() {
@@ -84,7 +93,8 @@ view PotChoice(season: Season) {
       if season.round() == round_count - 1 {
         "This is the only pot that you haven't had."
       } else {
-        "Click or tap a pot to choose it. You get each once."
+        "Click or tap a pot to choose it" <span class="wide-only">", or press ← or →"</span>
+        ". You get each once."
       }
     </p>
   </section>

@@ -104,6 +104,44 @@ test "the screen follows each choice of pot, and the race starts from the last" 
   expect_climbing_from(tab, 2)
 }
 
+test "the keyboard chooses a pot too, by an arrow or on its button, and doesn't start the race" {
+  set_time_limit(120s)
+  tab = open_game()
+  tab.click("Start a season")
+  tab.click(pot_button(3))
+  expect_chosen(tab, 3)
+  match each("right", "enter", "space") {
+    "right" => tab.press("right")
+    key => {
+      tab.press("tab")
+      tab.press(key)
+    }
+  }
+
+  expect_chosen(tab, 4)
+}
+
+test "the arrows pass over used pots and go round, and one press still starts the race" {
+  set_time_limit(120s)
+  tab = open_with_season(1, "gentle", ["1 2 3 4"], pots: "third second left right")
+  tab.click("Continue season")
+  for (key, number) in [("right", 2), ("right", 4), ("right", 1), ("left", 4), ("up", 4)] {
+    tab.press(key)
+    expect_chosen(tab, number)
+  }
+
+  tab.key_down("left")
+  tab.key_repeat("left")
+  tab.key_up("left")
+  expect_chosen(tab, 2)
+
+  // Once the race has begun, an arrow only steers.
+  tab.press("enter")
+  tab.press("right")
+  expect tab.is_visible("Pause")
+  expect_climbing_from(tab, 2)
+}
+
 fn pots_on_offer(tab: BrowserTab) -> List<Int> {
   [1, 2, 3, 4].filter(number => tab.is_enabled(pot_button(number)))
 }
@@ -115,7 +153,7 @@ test "a pot that the player has had can't be chosen again, and the screen says s
   tab.click("Continue season")
   expect pots_on_offer(tab) == [2, 4]
   expect tab.texts(css(".line-up :disabled small")) == ["Used", "Used"]
-  expect tab.texts(hint) == ["Click or tap a pot to choose it. You get each once."]
+  expect tab.texts(hint) == ["Click or tap a pot to choose it, or press ← or →. You get each once."]
 
   tab.click("Not now")
   tab.store(
@@ -124,7 +162,8 @@ test "a pot that the player has had can't be chosen again, and the screen says s
     season_text(1, "keen", ["1 2 3 4"; 3], pots: "third left right second"),
   )
   tab.click("Continue season")
-  expect pots_on_offer(tab) == [2]
+  tab.press("right")
+  expect pots_on_offer(tab) == [2] and tab.texts(css(".lead b")) == ["second pot"]
   expect tab.texts(hint) == ["This is the only pot that you haven't had."]
 }
 
