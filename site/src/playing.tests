@@ -77,4 +77,8 @@ pub fn open_with_season(first_wall: Int, skill: Str, cards: [Str], pots: Str = "
 // The pots are numbered from 1, on the left.
 pub fn pot_button(number: Int) -> Text { css(".line-up button:nth-child({number})") }
 
+pub fn pots_on_offer(tab: BrowserTab) -> List<Int> {
+  [1, 2, 3, 4].filter(number => tab.is_enabled(pot_button(number)))
+}
+
 pub fn season_offer(tab: BrowserTab) -> Text { tab.texts(css(".season-offer p"))[0] }

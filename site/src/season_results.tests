@@ -1,7 +1,7 @@
 import test_tabs { BrowserTab, css, role, wait }
 import ./playing {
-  climb_straight_up, is_blue, shows, open_game, open_with_season, season_offer, season_text,
-  wait_for_results,
+  climb_straight_up, is_blue, shows, open_game, open_with_season, pot_button, pots_on_offer,
+  season_offer, season_text, wait_for_results,
 }
 
 with test_tabs
@@ -78,6 +78,114 @@ test "a season outlasts a reload, a race that's left and a single race, and sets
     "3. Black-eyed Susan 5* 1 – – 6",
     "4. Bindweed 1 2 – – 3",
   ]
+}
+
+// Each row of the race's results, as in "1. You 41.3 s".
+fn finishes(tab: BrowserTab) -> List<Text> {
+  times = tab.texts(css("tbody td:nth-child(2)"))
+  names = tab.texts(css("tbody b"))
+  [0, 1, 2, 3].map(row => "{names[row]} {times[row]}")
+}
+
+test "races are run from the pots that were chosen, and each uses up its own" {
+  set_time_limit(300s)
+  tab = open_game()
+  tab.click("Start a season")
+  tab.click(pot_button(2))
+  race_straight_up(tab)
+  expect finishes(tab) == [
+    "1. Bindweed 41.5 s",
+    "2. You 43.7 s",
+    "3. Black-eyed Susan 53.7 s",
+    "4. Runner bean 68% up",
+  ]
+  expect table_rows(tab) == [
+    "1. Bindweed 7* – – – 7",
+    "2. You 3 – – – 3",
+    "3. Black-eyed Susan 2 – – – 2",
+    "4. Runner bean 1 – – – 1",
+  ]
+
+  tab.reload()
+  tab.click("Continue season")
+  expect tab.is_disabled(pot_button(2))
+  tab.click(pot_button(1))
+  expect tab.texts(css(".lead")) == ["Wall 2, against gentle rivals. You start from the left pot."]
+  race_straight_up(tab)
+  expect finishes(tab) == [
+    "1. You 40.5 s",
+    "2. Black-eyed Susan 52.2 s",
+    "3. Bindweed 52.4 s",
+    "4. Runner bean 58.9 s",
+  ]
+  expect table_rows(tab) == [
+    "1. Bindweed 7* 4* – – 11",
+    "2. You 3 5 – – 8",
+    "3. Black-eyed Susan 2 3 – – 5",
+    "4. Runner bean 1 1 – – 2",
+  ]
+
+  tab.click("Next race")
+  expect tab.texts(css(".lead b")) == ["third pot"]
+}
+
+test "a season in which no pot is chosen goes from left to right" {
+  set_time_limit(10m)
+  tab = open_game()
+  tab.click("Start a season")
+  for pot in ["left", "second", "third", "right"] {
+    expect tab.texts(css(".lead b")) == ["{pot} pot"]
+    race_straight_up(tab)
+    if pot != "right" { tab.click("Next race") }
+  }
+
+  expect tab.texts(css(".season-table b"))
+    == ["1. Runner bean", "2. You", "3. Black-eyed Susan", "4. Bindweed"]
+  expect tab.texts(css(".season-table strong")) == ["17", "13", "12", "10"]
+}
+
+test "a season that was saved before pots could be chosen carries on, without its left pot" {
+  set_time_limit(180s)
+  tab = open_with_season(1, "gentle", ["1 3 4 2+"])
+  tab.click("Continue season")
+  expect tab.texts(css("h1")) == ["Race 2 of 4"] and tab.texts(css(".lead b")) == ["second pot"]
+  expect tab.is_disabled(pot_button(1))
+  tab.click(pot_button(4))
+  race_straight_up(tab)
+  expect finishes(tab) == [
+    "1. Black-eyed Susan 46.9 s",
+    "2. Runner bean 52.4 s",
+    "3. Bindweed 67.4 s",
+    "4. You 62% up",
+  ]
+  expect table_rows(tab) == [
+    "1. Black-eyed Susan 5* 5 – – 10",
+    "2. Runner bean 2 5* – – 7",
+    "3. You 5 1 – – 6",
+    "4. Bindweed 1 2 – – 3",
+  ]
+
+  tab.reload()
+  tab.click("Continue season")
+  expect pots_on_offer(tab) == [2, 3]
+}
+
+test "two tabs may choose different pots for a race, and only the first to finish uses one up" {
+  set_time_limit(300s)
+  first = open_with_season(1, "gentle", ["1 3 4 2+"])
+  second = open_game()
+  for (tab, number) in [(first, 2), (second, 4)] {
+    tab.click("Continue season")
+    tab.click(pot_button(number))
+    tab.click("Start the race")
+  }
+
+  second.press("space")
+  climb_straight_up(first)
+  wait_for_results(second)
+  expect second.has_text(css(".not-counted"), "This race didn't count.")
+  second.click("Next race")
+  expect pots_on_offer(second) == [3, 4]
 }
 
 test "leaving after arriving, but before the race has ended, scores nothing" {

@@ -1,6 +1,6 @@
 import test_tabs { BrowserTab, css, open_blank_tab, role, wait }
 import ./playing {
-  is_blue, open_game, open_with_season, pot_button, season_offer, season_text, shows,
+  is_blue, open_game, open_with_season, pot_button, pots_on_offer, season_offer, season_text, shows,
 }
 
 with test_tabs
@@ -140,10 +140,6 @@ test "the arrows pass over used pots and go round, and one press still starts th
   tab.press("right")
   expect tab.is_visible("Pause")
   expect_climbing_from(tab, 2)
-}
-
-fn pots_on_offer(tab: BrowserTab) -> List<Int> {
-  [1, 2, 3, 4].filter(number => tab.is_enabled(pot_button(number)))
 }
 
 test "a pot that the player has had can't be chosen again, and the screen says so" {
