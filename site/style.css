@@ -107,7 +107,7 @@ progress::-moz-progress-bar { background: var(--flower, var(--sun)) }
 
 .record { font-size: 0.85rem; color: var(--sage); text-align: center }
 
-.pot-choice { display: grid; gap: 6px }
+.pot-choice { display: grid; gap: 6px; text-wrap: balance }
 .line-up { display: grid; grid-template-columns: repeat(4, minmax(0, 1fr)); gap: 6px }
 .line-up button {
   display: grid;
@@ -167,8 +167,10 @@ progress::-moz-progress-bar { background: var(--flower, var(--sun)) }
   .phase-finished .summary { order: 1 }
 }
 
-/* A season's tables keep every column in view on the narrowest phones. */
+/* A season's tables keep every column in view on the narrowest phones, and its pots their names. */
 @media (width < 360px) {
+  .line-up { gap: 4px }
+  .line-up button { font-size: 0.72rem }
   .in-season .placings :is(th, td) { padding-inline: 3px; font-size: 0.8rem }
 }
 
@@ -180,6 +182,12 @@ progress::-moz-progress-bar { background: var(--flower, var(--sun)) }
   .growth { gap: 3px; padding: 0; background: none }
   .growth dl, .growth ~ .how { display: none }
   .actions button { padding-inline: 8px }
+
+  /* The pots and the button that starts the race are in view together. */
+  .phase-ready .panel { gap: 8px; padding-block: 10px }
+  .phase-ready .panel h1 { font-size: 1.4rem }
+  .phase-ready .lead { font-size: 0.95rem; line-height: 1.3 }
+  .pot-choice .record { font-size: 0.78rem }
 
   /* At the bottom it would hide the seedling. This is just below the sun patch's signpost. */
   .advice { inset: 6% 6px auto; padding: 3px 10px; font-size: 0.75rem; line-height: 1.2 }

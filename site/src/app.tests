@@ -1,6 +1,8 @@
-import test_tabs { BoundingBox, BrowserTab, TestColor, css, open_tab, wait }
+import test_tabs { BoundingBox, BrowserTab, TestColor, css, open_blank_tab, open_tab, wait }
 import ./paint/camera { Camera }
-import ./playing { is_blue, open_game, open_with_season, point_to, shows, start_race }
+import ./playing {
+  is_blue, open_game, open_with_season, point_to, pot_button, season_text, shows, start_race,
+}
 import ./rules/vector { Vector }
 
 with test_tabs
@@ -56,6 +58,27 @@ test "a season fits a phone, upright or on its side" {
   tab.click("Start the race")
   expect not tab.overflows_horizontally(css("html, .panel"))
   expect is_in_view(tab, "Let go", height) and tab.bounding_box(css("canvas")).height >= 380.0
+}
+
+test "on a phone the pots are in view and large enough to tap, and stay put as they're chosen" {
+  set_time_limit(120s)
+  (width, height) = each((320, 568), (360, 640), (390, 800), (667, 320))
+  tab = open_blank_tab()
+  tab.add_touch_screen()
+  tab.resize(width, height)
+  tab.store(:local, "season", season_text(98, "ruthless", ["1 2 3 4"]))
+  tab.visit("/")
+  tab.set_frame_rate(4)
+  tab.tap("Continue season")
+  boxes = tab.bounding_boxes(css(".line-up button"))
+  expect boxes.size == 4 and boxes.all(box => box.width >= 48.0 and box.height >= 48.0)
+  for (number, pot) in [(3, "third"), (4, "right"), (2, "second")] {
+    tab.tap(pot_button(number))
+    expect tab.texts(css(".lead b")) == ["{pot} pot"]
+    expect tab.bounding_boxes(css(".line-up button")) == boxes
+    expect not tab.overflows_horizontally(css("html, .panel, .line-up button"))
+    expect is_in_view(tab, css(".lead"), height) and is_in_view(tab, "Start the race", height)
+  }
 }
 
 fn is_in_view(tab: BrowserTab, target: Str, window_height: Int) -> Bool {
