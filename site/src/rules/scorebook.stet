@@ -65,13 +65,13 @@ pub fn Scorebook.score(edit self, raced: Season, players_pot: Pot, card: Card) -
 
 type Finish = (Pot, Card)
 
-spec fn counts_again(book: Scorebook, raced: Season, first: Finish, second: Finish) -> Bool {
+spec fn counts_twice(book: Scorebook, raced: Season, first: Finish, second: Finish) -> Bool {
   var written = book
-  _ = written.score(raced, first.0, first.1)
+  _ = written.score(raced, first.0, first.1) else return false
   written.score(raced, second.0, second.1) is not none
 }
 
-// Of two tabs that finish the same race, the second changes nothing, even from another pot.
+// Once a race has counted, another tab that finishes it changes nothing, even from another pot.
 pub proof fn counts_once(book: Scorebook, raced: Season, first: Finish, second: Finish) {
-  claim not counts_again(book, raced, first, second)
+  claim not counts_twice(book, raced, first, second)
 }
