@@ -58,6 +58,14 @@ test "a rival counts as shading a vine once it takes a third of the rays" {
   expect two_of_five.exposure(Sun(noon).blades(under)[0]) == 0.6
 }
 
+test "of two rivals that each take a third of the rays, only the one that takes more is shading" {
+  (more, less) = each((Species.glory, Species.susan), (Species.susan, Species.glory))
+  under = plant_with(:bean, [(500, 600)])
+  (two_of_five, three_of_five) = (plant_with(less, [(524, 599)]), plant_with(more, [(484, 599)]))
+  expect light_on([under, two_of_five], noon).shader_of(under) == less
+  expect light_on([under, two_of_five, three_of_five], noon).shader_of(under) == more
+}
+
 test "the rays reach every corner of the wall all day" {
   plant = plant_with(:bean, [(each(0, 1000), each(30, 1190))])
   expect rays.harvest(light_on([plant], each(0..=10) * 480).stops, :bean) >= 20 * 12

@@ -48,6 +48,16 @@ test "a shoot climbs its cane, catches what was forecast, crosses to it and twin
   expect shoot.tip == small_trellis[1].foot and shoot.catches == [1]
 }
 
+test "on a level string, the lean at the catch decides the way, and a later lean doesn't" {
+  (lean, end) = each((-10, small_trellis[1].foot), (10, small_trellis[1].top))
+  var shoot = Shoot(:glory, :left, small_trellis)
+  shoot.steer(Controls { sweep: Sweep.nearest(130, lean) })
+  for _ in 0..2 { _ = finish_activity(edit shoot) }
+  shoot.steer(Controls { sweep: Sweep.nearest(130, -9 * lean) })
+  for _ in 0..2 { _ = finish_activity(edit shoot) }
+  expect shoot.hold.at == end
+}
+
 test "a sweep that's too narrow circles for ever, and opens no leaves" {
   var shoot = Shoot(:glory, :left, small_trellis)
   _ = finish_activity(edit shoot)
