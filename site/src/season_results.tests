@@ -129,6 +129,21 @@ test "races are run from the pots that were chosen, and each uses up its own" {
   expect tab.texts(css(".lead b")) == ["third pot"]
 }
 
+test "wall 36 ends as it always has from the second pot, for a player who doesn't let go" {
+  set_time_limit(180s)
+  tab = open_with_season(36, "gentle", [])
+  tab.click("Continue season")
+  tab.click(pot_button(2))
+  race_straight_up(tab)
+  expect finishes(tab) == [
+    "1. You 41.3 s",
+    "2. Black-eyed Susan 48.3 s",
+    "3. Bindweed 50.5 s",
+    "4. Runner bean 54.6 s",
+  ]
+  expect table_rows(tab).has("2. Runner bean 3* – – – 3")
+}
+
 test "a season in which no pot is chosen goes from left to right" {
   set_time_limit(10m)
   tab = open_game()

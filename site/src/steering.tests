@@ -1,5 +1,7 @@
 import test_tabs { BrowserTab, css, wait }
-import ./playing { is_blue, is_white, pixel_of, point_to, start_race, shows }
+import ./playing {
+  is_blue, is_white, open_with_season, pixel_of, point_to, pot_button, start_race, shows,
+}
 
 with test_tabs
 
@@ -75,6 +77,23 @@ test "a click, a tap, Space and the button all let go" {
 
   wait(250ms)
   expect condition(tab) == "circling"
+}
+
+test "a player who lets go as the race starts can still catch something, on wall 36" {
+  set_time_limit(120s)
+  tab = open_with_season(36, "gentle", [])
+  tab.click("Continue season")
+  tab.click(pot_button(2))
+  tab.click("Start the race")
+  tab.press("space")
+  tab.press("z")
+  wait(1s)
+  expect condition(tab) == "circling"
+
+  // The only support in reach is 25 degrees to the right.
+  point_to(tab, 507, 883)
+  wait(8s)
+  expect (tab.attribute(css(".standings .glory progress"), "value")?.to_int() else 0) >= 5
 }
 
 test "a right click, or a touch that's interrupted, doesn't let go" {

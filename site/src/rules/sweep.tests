@@ -91,19 +91,19 @@ const keyed_sweeps = List.filled_by(61 * 121, index => {
 })
 
 // Whether some sweep leads higher, or to another of the top strings, which lead through the patch.
-fn has_way_on(hold: Hold, supports: [Support]) -> Bool {
+pub fn has_way_on(hold: Hold, tip: Vector, supports: [Support]) -> Bool {
   aimed = supports
     .filter(other => other.top.y < hold.at.y or other.top.y == courtyard.patch_level)
     .map(other => other.nearest_point(hold.at) - hold.at)
     .filter(offset => offset.length() <= 173.0)
     .map(offset => Sweep.nearest(170, Sweep.reaching(offset).lean / 2 * 2))
 
-  aimed.any(sweep => leads_on(sweep, hold, supports))
-    or keyed_sweeps.any(sweep => leads_on(sweep, hold, supports))
+  aimed.any(sweep => leads_on(sweep, hold, tip, supports))
+    or keyed_sweeps.any(sweep => leads_on(sweep, hold, tip, supports))
 }
 
-fn leads_on(sweep: Sweep, hold: Hold, supports: [Support]) -> Bool {
-  sweep.forecast(hold, hold.at, supports) is some(next)
+fn leads_on(sweep: Sweep, hold: Hold, tip: Vector, supports: [Support]) -> Bool {
+  sweep.forecast(hold, tip, supports) is some(next)
     and (next.end.y < hold.at.y or next.end.y == courtyard.patch_level)
 }
 
@@ -116,7 +116,7 @@ test "wherever a vine stops or lets go, it has a way on to the patch" {
 
       // No sweep gets down to the foot of a rival's cane, and a rival only lets go for a catch.
       if 1 <= index <= 3 and at.y > 1158.0 { continue }
-      expect has_way_on(Hold { support: index, at }, supports)
+      expect has_way_on(Hold { support: index, at }, at, supports)
     }
   }
 }
