@@ -1,4 +1,5 @@
 import random
+import ./sweep { has_way_on }
 import ./trellis
 
 // The morning glory's pot is at (140, 1160). Its cane is 52 tall, and a string runs 100 above that.
@@ -150,6 +151,41 @@ test "a tip catches whatever it touches, and nothing else" (
       expect after.hold == before.hold and after.tip == tip
     }
   })
+}
+
+// A player doesn't find the way on at once, and the tip goes round in the meantime.
+fn expect_way_on_after_letting_go(take shoot: Shoot, sweep: Sweep, supports: [Support]) {
+  shoot.steer(Controls { sweep, lets_go: true })
+  while shoot.activity != :circling { shoot.grow_one_unit(supports, 0) }
+  for units in [1, 4, 15, 40] {
+    expect shoot.activity != :circling or has_way_on(shoot.hold, shoot.tip, supports)
+    for _ in 0..units { shoot.grow_one_unit(supports, 0) }
+  }
+}
+
+test "a seedling has a way up after letting go at any unit of its cane, from any pot of any wall" {
+  set_time_limit(5m)
+  (supports, pot) = (trellis.build(each(1..=99)), Pot.all[each(0..4)])
+  var shoot = Shoot(:glory, pot, supports)
+  while shoot.activity == :twining {
+    expect_way_on_after_letting_go(shoot, Sweep {}, supports)
+    shoot.grow_one_unit(supports, 0)
+  }
+}
+
+test "however a vine has been steered, it has a way on after letting go" (
+  wall: Wall,
+  pot: Pot,
+  moves: [Move; 24],
+) {
+  set_time_limit(120s)
+  supports = trellis.build(wall)
+  var shoot = Shoot(:glory, pot, supports)
+  for move in moves {
+    expect_way_on_after_letting_go(shoot, move.controls.sweep, supports)
+    shoot.steer(move.controls)
+    for _ in 0..=3 * Int(move.units) { shoot.grow_one_unit(supports, 0) }
+  }
 }
 
 // Lets go, and then circles with this sweep. It gives up after going round so many times.
