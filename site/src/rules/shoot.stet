@@ -5,13 +5,16 @@ import ./plant { Node, Plant, has_grown_from }
 import ./pots { Pot }
 import ./species { Species }
 import ./support { Support }
-import ./sweep { Forecast, Hold, Sweep, is_in_reach, touched }
+import ./sweep { Forecast, Hold, Sweep, is_in_reach, touched, widest_sweeps }
 import ./vector { Vector, is_within_step }
 
 // A stem with nothing to lean on has to be stouter, so a unit makes less of it.
 pub const crossing_stride = 0.16
 const coil_width = 4.5
 const coil_turn = 0.21
+
+// A climb of this much turns a near miss into a catch that's easy to find.
+const seedling_step = 5.0
 
 pub type Activity = circling | crossing | twining
 
@@ -29,6 +32,8 @@ pub type Shoot {
   pub readonly catches: List<Int> = [],
   pub readonly units_grown: Int = 0,
   coil_angle: F64 = 0.0,
+  // A seedling doesn't stop on its first cane until it's here.
+  lowest_stop: Vector,
 }
 
 // A seedling starts at the foot of the cane in its pot.
@@ -39,7 +44,19 @@ pub fn Shoot.new(species: Species, pot: Pot, trellis: [Support]) -> Shoot {
   root = courtyard.rim(pot)
   hold = Hold { support: Int(pot), at: root }
   goal = trellis[hold.support].top
-  Shoot { plant: Plant(species, root), hold, goal, stem_end: root, tip: root }
+  lowest_stop = first_place_with_catch(hold, goal, trellis)
+  Shoot { plant: Plant(species, root), hold, goal, stem_end: root, tip: root, lowest_stop }
+}
+
+// This is the pot's rim, except on a few walls, where nothing can be caught from there.
+fn first_place_with_catch(rim: Hold, top: Vector, trellis: [Support]) -> Vector {
+  var hold = rim
+  while hold.at != top
+      and widest_sweeps.all(sweep => sweep.forecast(hold, hold.at, trellis) is none) {
+    hold.at = hold.at.toward(top, seedling_step)
+  }
+
+  hold.at
 }
 
 pub spec fn Shoot.is_planted_in(self, pot: Pot) -> Bool {
@@ -58,13 +75,17 @@ pub spec fn has_same_shape(one: Shoot, other: Shoot) -> Bool {
     and identical(one.hold, other.hold)
 }
 
-// A vine that lets go while it's crossing a gap still has to finish crossing.
+// A vine that lets go while it's crossing a gap still has to finish crossing, and a seedling still
+// has to climb to where it can catch something.
 pub fn Shoot.steer(edit self, controls: Controls) {
   claim has_same_shape(self, old self) and @units_grown == old @units_grown
   claim @sweep == controls.sweep and @activity == old @activity and @catches == old @catches
 
   @sweep = controls.sweep
-  if controls.lets_go { @goal = @hold.at }
+  if controls.lets_go {
+    is_too_low = @catches.is_empty() and @hold.at.y > @lowest_stop.y
+    @goal = if is_too_low { @lowest_stop } else { @hold.at }
+  }
 }
 
 // A shoot that was circling has caught nothing since, or else just what this sweep's forecast gave.

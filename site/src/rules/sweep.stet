@@ -29,6 +29,11 @@ pub fn Sweep.nearest(reach: Int, lean: Int) -> Sweep {
   }
 }
 
+// These have every lean that the keys can make. The upright ones come first, as they catch most.
+pub const widest_sweeps = List.filled_by(furthest_lean + 1, step => {
+  Sweep.nearest(longest_reach, if step % 2 == 0 { step } else { -1 - step })
+})
+
 // The sweep whose far side is at this offset from the anchor, or as near to it as a vine can get.
 pub fn Sweep.reaching(offset: Vector) -> Sweep {
   Sweep.nearest(offset.length().round().to_int_clamped(), offset.lean().round().to_int_clamped())

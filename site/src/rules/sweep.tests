@@ -114,7 +114,8 @@ test "wherever a vine stops or lets go, it has a way on to the patch" {
     for step in 0..=100 {
       at = support.foot + (support.top - support.foot) * (F64(step) / 100.0)
 
-      // No sweep gets down to the foot of a pot's cane. shoot.tests has the seedlings that start there.
+      // No sweep gets down to the foot of a pot's cane. shoot.tests has the seedlings that start
+      // there.
       if 1 <= index <= 3 and at.y > 1158.0 { continue }
       expect has_way_on(Hold { support: index, at }, at, supports)
     }
