@@ -1,11 +1,20 @@
 // Helpers for the tests that play the game.
-import test_tabs { BrowserTab, TestColor, becomes_true, css, open_tab }
+import test_tabs { BrowserTab, TestColor, becomes_true, css, open_blank_tab, open_tab }
 import ./paint/camera { Camera }
 import ./rules/vector { Vector }
 
 // Four frames a second is the fewest at which the game keeps time.
 pub fn open_game() -> BrowserTab {
   tab = open_tab("/")
+  tab.set_frame_rate(4)
+  tab
+}
+
+pub fn open_on_phone(width: Int, height: Int) -> BrowserTab {
+  tab = open_blank_tab()
+  tab.add_touch_screen()
+  tab.resize(width, height)
+  tab.visit("/")
   tab.set_frame_rate(4)
   tab
 }
