@@ -5,9 +5,13 @@ with test_tabs
 
 const wall = css("canvas")
 
-fn tap_with_second_finger(tab: BrowserTab, target: Str) {
+fn put_second_finger_on(tab: BrowserTab, target: Str) {
   box = tab.bounding_box(target)
   tab.finger_down(target, box.width / 2.0, box.height / 2.0, finger: 2)
+}
+
+fn tap_with_second_finger(tab: BrowserTab, target: Str) {
+  put_second_finger_on(tab, target)
   tab.finger_up(finger: 2)
   wait(250ms)
 }
@@ -45,4 +49,81 @@ test "while one finger steers, another can let go, show the whole wall and pause
     wait(250ms)
     expect is_on(tab, "Whole wall") == is_wanted
   }
+}
+
+// What a screen shows after a step or two, and which of its switches are on.
+fn outcome(tab: BrowserTab) -> (Text, List<Text>) {
+  wait(500ms)
+  (tab.screen(), tab.texts(css("[aria-pressed=true]")))
+}
+
+// Each of these has the buttons that lead to a screen, and then one that's on it.
+const routes: List<List<Text>> = [
+  ["Start climbing"],
+  ["Keen"],
+  ["Start a season", "Start the race"],
+  ["Start climbing", "Let go"],
+  ["Start climbing", "Whole wall"],
+  ["Start climbing", "Sound"],
+  ["Start climbing", "Pause"],
+  ["Start climbing", "Pause", "Resume"],
+  ["Start climbing", "Pause", "Start again"],
+  ["Start climbing", "Pause", "Leave the race"],
+]
+
+test "on any screen, a button does just the same when there's a finger on the wall" {
+  set_time_limit(5m)
+  route = routes[each(0..routes.size)]
+  button = route[route.size - 1]
+  [alone, shared] = ["one finger", "two fingers"].map(browser => {
+    tab = open_on_phone(390, 750, browser: browser)
+    for earlier in route[..route.size - 1] {
+      tab.tap(earlier)
+      wait(500ms)
+    }
+
+    if browser == "one finger" {
+      tab.tap(button)
+    } else {
+      tab.finger_down(css("html"), 5.0, 5.0)
+      put_second_finger_on(tab, button)
+      tab.finger_up(finger: 2)
+    }
+
+    shown = outcome(tab)
+    tab.close()
+    shown
+  }) else panic("there are two tabs")
+
+  expect shared == alone
+}
+
+test "a tap acts once, whichever finger comes down first and whichever lifts first" {
+  set_time_limit(120s)
+  (is_wall_first, first_to_lift) = (each(true, false), each(1, 2))
+  tab = open_on_phone(390, 750)
+  tab.tap("Start climbing")
+  if is_wall_first { tab.finger_down(wall, 5.0, 300.0) }
+  put_second_finger_on(tab, "Whole wall")
+  if not is_wall_first { tab.finger_down(wall, 5.0, 300.0) }
+  for finger in [first_to_lift, 3 - first_to_lift] { tab.finger_up(finger: finger) }
+  wait(250ms)
+  expect is_on(tab, "Whole wall")
+}
+
+test "a finger that slides from one button to another, or is interrupted, presses neither" {
+  set_time_limit(120s)
+  tab = open_on_phone(390, 750)
+  tab.tap("Start climbing")
+  tab.finger_down(wall, 5.0, 300.0)
+  put_second_finger_on(tab, "Whole wall")
+  if each(true, false) {
+    tab.finger_move("Pause", 20.0, 20.0, finger: 2)
+    tab.finger_up(finger: 2)
+  } else {
+    tab.cancel_touch()
+  }
+
+  wait(250ms)
+  expect not is_on(tab, "Whole wall") and not tab.is_visible("Resume")
 }

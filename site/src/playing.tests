@@ -10,8 +10,8 @@ pub fn open_game() -> BrowserTab {
   tab
 }
 
-pub fn open_on_phone(width: Int, height: Int) -> BrowserTab {
-  tab = open_blank_tab()
+pub fn open_on_phone(width: Int, height: Int, browser: Str = "tab") -> BrowserTab {
+  tab = open_blank_tab(browser: browser)
   tab.add_touch_screen()
   tab.resize(width, height)
   tab.visit("/")
