@@ -1,8 +1,10 @@
-// A race between four climbing vines. This file lays out the page, and hears its keys.
+// A race between four climbing vines. This file lays out the page, and hears its keys and fingers.
+import browser
 import widgets/dialog
 import widgets/list_keys { Move }
 import widgets/shortcuts { Command }
 import ./ceremony { Petals }
+import ./fingers
 import ./game
 import ./racing { Advice, Racing }
 import ./results { Results }
@@ -60,6 +62,7 @@ view Page() {
     class.in-season={game.season is not none}
     on.keydown={press_key(event)}
     on.keyup={steering.release_key(event)}
+    on.mount={fingers.listen(element)}
   >
     <div class="stage">
       <Stage/>

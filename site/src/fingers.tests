@@ -51,7 +51,7 @@ test "while one finger steers, another can let go, show the whole wall and pause
   }
 }
 
-// What a screen shows after a step or two, and which of its switches are on.
+// What the page shows a moment later, and which of its switches are on.
 fn outcome(tab: BrowserTab) -> (Text, List<Text>) {
   wait(500ms)
   (tab.screen(), tab.texts(css("[aria-pressed=true]")))
@@ -71,7 +71,7 @@ const routes: List<List<Text>> = [
   ["Start climbing", "Pause", "Leave the race"],
 ]
 
-test "on any screen, a button does just the same when there's a finger on the wall" {
+test "on any screen, a button does just the same when another finger is down" {
   set_time_limit(5m)
   route = routes[each(0..routes.size)]
   button = route[route.size - 1]
@@ -82,10 +82,12 @@ test "on any screen, a button does just the same when there's a finger on the wa
       wait(500ms)
     }
 
+    // This touch may steer, so both tabs get it.
+    tab.finger_down(if tab.is_visible("Resume") { css("dialog") } else { wall }, 15.0, 15.0)
     if browser == "one finger" {
+      tab.cancel_touch()
       tab.tap(button)
     } else {
-      tab.finger_down(css("html"), 5.0, 5.0)
       put_second_finger_on(tab, button)
       tab.finger_up(finger: 2)
     }
@@ -106,6 +108,7 @@ test "a tap acts once, whichever finger comes down first and whichever lifts fir
   if is_wall_first { tab.finger_down(wall, 5.0, 300.0) }
   put_second_finger_on(tab, "Whole wall")
   if not is_wall_first { tab.finger_down(wall, 5.0, 300.0) }
+  tab.finger_move(wall, 150.0, 200.0)
   for finger in [first_to_lift, 3 - first_to_lift] { tab.finger_up(finger: finger) }
   wait(250ms)
   expect is_on(tab, "Whole wall")
@@ -126,4 +129,16 @@ test "a finger that slides from one button to another, or is interrupted, presse
 
   wait(250ms)
   expect not is_on(tab, "Whole wall") and not tab.is_visible("Resume")
+}
+
+test "a pinch that begins and ends on a button doesn't press it" {
+  set_time_limit(120s)
+  tab = open_on_phone(390, 750)
+  tab.finger_down("Start climbing", 40.0, 24.0)
+  put_second_finger_on(tab, "Start climbing")
+  tab.finger_move("Start climbing", 120.0, 24.0, finger: 2)
+  tab.finger_up(finger: 2)
+  tab.finger_up()
+  wait(250ms)
+  expect tab.is_visible("Start climbing")
 }

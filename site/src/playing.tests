@@ -13,7 +13,7 @@ pub fn open_game() -> BrowserTab {
 pub fn open_on_phone(width: Int, height: Int, browser: Str = "tab") -> BrowserTab {
   tab = open_blank_tab(browser: browser)
   tab.add_touch_screen()
-  tab.resize(width, height)
+  tab.resize(width, height, pixel_ratio: 2.0)
   tab.visit("/")
   tab.set_frame_rate(4)
   tab
