@@ -60,6 +60,17 @@ pub fn wait_for_results(tab: BrowserTab) {
   expect becomes_true(90s, () => tab.is_visible("Time-lapse"))
 }
 
+// Nothing in the panel is cut off at the side, or has to be swiped into view.
+pub fn expect_whole_tables(tab: BrowserTab, width: Int, height: Int) {
+  tab.resize(width, height)
+  expect not tab.overflows_horizontally(css("html, .panel, .panel :has(table), th, td"))
+  panel = tab.bounding_box(css(".panel"))
+  expect panel.x >= 0.0 and panel.x + panel.width <= F64(width)
+  for cell in tab.bounding_boxes(css("th, td")) {
+    expect panel.x <= cell.x and cell.x + cell.width <= panel.x + panel.width
+  }
+}
+
 // A season as the browser keeps it. Each card has four places in the order of the species, and a
 // "+" follows any that had the bonus, as in "1 2 3+ 4". With no `pots`, it's as it was saved before
 // they could be chosen.

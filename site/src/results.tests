@@ -1,5 +1,8 @@
 import test_tabs { TestColor, becomes_true, css, role, wait }
-import ./playing { climb_straight_up, is_blue, open_game, shows, start_race, wait_for_results }
+import ./playing {
+  climb_straight_up, expect_whole_tables, is_blue, open_game, open_on_phone, shows, start_race,
+  wait_for_results,
+}
 import ./rules/film { Film }
 import ./rules/race { Race }
 import ./rules/rival { Skill }
@@ -58,6 +61,26 @@ test "rivals that are shaded for much of the day go on climbing" {
 
   rows = tab.texts(css("tbody tr"))
   expect rows[2..] == ["3. Bindweed 72.3 s 0 s 38 s", "4. Runner bean 84% up 4 s 57 s"]
+}
+
+test "the results show whole on a touch screen" {
+  set_time_limit(300s)
+  tab = open_on_phone(320, 568)
+  for _ in 1..14 { tab.click("Next wall") }
+  tab.click("Ruthless")
+  tab.click("Start climbing")
+  climb_straight_up(tab)
+  expect tab.texts(css("tr")) == [
+    "Vine Finish Shading Shaded",
+    "1. Black-eyed Susan 39.0 s 13 s 0 s",
+    "2. You 45.4 s 13 s 9 s",
+    "3. Bindweed 72.3 s 0 s 38 s",
+    "4. Runner bean 84% up 4 s 57 s",
+  ]
+
+  for (width, height) in [(844, 390), (667, 320), (820, 1180), (360, 640), (320, 568)] {
+    expect_whole_tables(tab, width, height)
+  }
 }
 
 test "a vine that never leaves its pot sees the sun set, and can race again" {

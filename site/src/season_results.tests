@@ -1,7 +1,7 @@
 import test_tabs { BrowserTab, css, role, wait }
 import ./playing {
-  climb_straight_up, is_blue, shows, open_game, open_with_season, pot_button, pots_on_offer,
-  season_offer, season_text, wait_for_results,
+  climb_straight_up, expect_whole_tables, is_blue, shows, open_game, open_on_phone,
+  open_with_season, pot_button, pots_on_offer, season_offer, season_text, wait_for_results,
 }
 
 with test_tabs
@@ -307,6 +307,16 @@ test "joint champions are all named, and it all fits a phone" {
 
   tab.click("Back to the start")
   expect best_season(tab) == ["Your best season against gentle rivals is 11 points."]
+}
+
+test "a season's results and its table show whole on a touch screen" {
+  set_time_limit(300s)
+  tab = open_on_phone(360, 640)
+  tab.tap("Start a season")
+  race_straight_up(tab)
+  expect tab.texts(css("tbody td:nth-child(4)"))[..4] == ["0 s", "1 s", "22 s", "57 s"]
+  expect tab.texts(css(".season-table strong")) == ["5", "5", "2", "1"]
+  expect_whole_tables(tab, 360, 640)
 }
 
 test "a season can be played when nothing can be saved" {
