@@ -1,7 +1,8 @@
 import test_tabs { BoundingBox, BrowserTab, TestColor, css, open_blank_tab, open_tab, wait }
 import ./paint/camera { Camera }
 import ./playing {
-  is_blue, open_game, open_with_season, point_to, pot_button, season_text, shows, start_race,
+  climb_straight_up, expect_whole_tables, is_blue, open_game, open_on_phone, open_with_season,
+  point_to, pot_button, season_text, shows, start_race,
 }
 import ./rules/vector { Vector }
 
@@ -130,6 +131,31 @@ test "a window of any shape has room for the wall, and the advice never hides th
     for y in 60..=1160 by 100 {
       expect [40.0, 500.0, 960.0].all(x => not is_under_advice(tab, Vector { x, y: F64(y) }))
     }
+  }
+}
+
+// These are on both sides of each width at which the layout changes. The first is what's left of
+// 320 beside a scroll bar, which takes no room in a test.
+const widths = [303, 320, 340, 359, 360, 375, 390, 480, 559, 560, 667, 819, 820, 1280, 2560]
+
+test "in any window, by touch or mouse, no table is cut off at the side" {
+  set_time_limit(5m)
+  tab = if each(true, false) { open_on_phone(320, 568) } else { open_game() }
+
+  // These give the widest cells there are: a vine that's "% up", and points with a bonus.
+  if each(true, false) {
+    tab.store(:local, "season", season_text(98, "gentle", ["2+ 1+ 3+ 4+"; 3]))
+    for button in ["Continue season", "Start the race"] { tab.click(button) }
+  } else {
+    tab.store(:local, "progress", `{"contest":{"wall":14,"skill":"ruthless"},"records":[]}`)
+    tab.reload()
+    tab.click("Start climbing")
+  }
+
+  climb_straight_up(tab)
+  expect tab.has_text(css("table"), "% up")
+  for width in widths {
+    for height in [300, 640, 1180] { expect_whole_tables(tab, width, height) }
   }
 }
 
