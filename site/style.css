@@ -89,12 +89,13 @@ progress::-moz-progress-bar { background: var(--flower, var(--sun)) }
 .panel h1:focus, .season-offer:focus { outline: none }
 .phase-finished h1 { font-size: 2rem }
 
-.placings { --border: #ffffff1c }
+.placings { --border: #ffffff1c; margin: 0; padding: 0 }
 .placings :is(table, thead, tr, th, td) { background: none }
-.placings :is(th, td) { padding-inline: 5px; white-space: nowrap }
-.placings b { color: var(--flower) }
+.placings :is(th, td) { padding-inline: 5px; font-size: 0.875rem; white-space: nowrap }
 
-.in-season .placings { margin: 0; padding: 0 }
+/* Where room is short a name takes two lines, so that no figure is pushed out of view. */
+.placings b { color: var(--flower); white-space: normal }
+
 .in-season .placings :is(th, td) { height: auto; padding-block: 4px }
 .season-table { display: grid; gap: 4px }
 .season-table .record { text-align: end }
@@ -167,11 +168,11 @@ progress::-moz-progress-bar { background: var(--flower, var(--sun)) }
   .phase-finished .summary { order: 1 }
 }
 
-/* A season's tables keep every column in view on the narrowest phones, and its pots their names. */
+/* The tables keep every column in view on the narrowest phones, and the pots their names. */
 @media (width < 360px) {
   .line-up { gap: 4px }
   .line-up button { font-size: 0.72rem }
-  .in-season .placings :is(th, td) { padding-inline: 3px; font-size: 0.8rem }
+  .placings :is(th, td) { padding-inline: 3px; font-size: 0.8rem }
 }
 
 /* Where room is short, a race keeps just what's needed at a glance. */

@@ -135,7 +135,7 @@ test "a window of any shape has room for the wall, and the advice never hides th
 }
 
 // These are on both sides of each width at which the layout changes. The first is what's left of
-// 320 beside a scroll bar, which takes no room in a test.
+// 320 beside a scroll bar.
 const widths = [303, 320, 340, 359, 360, 375, 390, 480, 559, 560, 667, 819, 820, 1280, 2560]
 
 test "in any window, by touch or mouse, no table is cut off at the side" {
