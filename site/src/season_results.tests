@@ -238,6 +238,49 @@ test "of two tabs that run the same race, only the first to finish is scored" {
   expect second.texts(css("h1")) == ["Race 3 of 4"]
 }
 
+// The first tab starts a season, and both then wait at its first race.
+fn two_tabs_at_race_1() -> (BrowserTab, BrowserTab) {
+  first = open_game()
+  first.click("Start a season")
+  second = open_game()
+  second.click("Continue season")
+  (first, second)
+}
+
+test "a race that another tab has scored doesn't start, and the season is shown as it stands" {
+  set_time_limit(300s)
+  (first, second) = two_tabs_at_race_1()
+  race_straight_up(first)
+  second.click("Start the race")
+  expect second.texts(css("h1")) == ["Race 2 of 4"]
+  expect second.texts(css(".not-started")) == ["Another tab has already scored that race."]
+  expect pots_on_offer(second) == [2, 3, 4] and second.texts(css(".lead b")) == ["second pot"]
+
+  second.click("Start the race")
+  expect second.texts(css("h1")) == ["Wall 2"] and not second.is_visible(css(".not-started"))
+}
+
+test "a race doesn't start if another tab has abandoned its season, even for one just like it" {
+  set_time_limit(120s)
+  (first, second) = two_tabs_at_race_1()
+  for button in ["Not now", "Abandon season", "Abandon it"] { first.click(button) }
+  if each(false, true) { first.click("Start a season") }
+  second.click("Start the race")
+  expect second.is_visible("Start climbing")
+  expect second.texts(css(".not-started")) == ["Another tab has finished or abandoned that season."]
+}
+
+test "two tabs can both start race 1, and the season then has its points once" {
+  set_time_limit(300s)
+  (first, second) = two_tabs_at_race_1()
+  for tab in [first, second] { tab.click("Start the race") }
+  second.press("space")
+  climb_straight_up(first)
+  wait_for_results(second)
+  expect second.has_text(css(".not-counted"), "This race didn't count.")
+  expect table_rows(second)[0] == "1. You 5 – – – 5" and table_rows(second) == table_rows(first)
+}
+
 test "a last race sets no record if another tab has abandoned its season, or started another" {
   set_time_limit(300s)
   tab = open_with_season(1, "gentle", ["1 2 3 4"; 3])
