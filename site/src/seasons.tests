@@ -211,6 +211,38 @@ test "starting again doesn't carry a choice to the next race, if another tab has
   expect tab.texts(css("h1")) == ["Race 2 of 4"] and tab.texts(css(".lead b")) == ["left pot"]
 }
 
+fn season_after(races: Int) -> Text { season_text(1, "gentle", ["1 2 3 4"; 3][..races]) }
+
+test "whatever another tab has saved, a race starts just if the saved season is waiting at it" {
+  set_time_limit(5m)
+  round = each(0..4)
+  tab = open_game()
+
+  // Each of these has what's saved, and the round that this tab's season is then at.
+  var meanwhile: List<(Text, Int?)> = [
+    ("\{}", none),
+    ("weeds", none),
+    (season_after(round).replace("kept", "newer"), none),
+  ]
+  for later in round..4 { meanwhile.push((season_after(later), some(later))) }
+
+  for (text, now) in meanwhile {
+    tab.store(:local, "season", season_after(round))
+    tab.reload()
+    tab.click("Continue season")
+    tab.click(pot_button(4))
+    tab.store(:local, "season", text)
+    tab.click("Start the race")
+    expect tab.is_visible("Pause") == (now == round) and tab.stored(:local, "season") == text
+    expect tab.is_visible(css(".not-started")) == (now != round)
+    if now is none { expect tab.is_visible("Start climbing") }
+    if now is some(later) and later != round {
+      expect tab.texts(css("h1")) == ["Race {later + 1} of 4"]
+      expect tab.attribute(pot_button(later + 1), "aria-pressed") == "true"
+    }
+  }
+}
+
 test "starting again, leaving or reloading scores nothing, and the season waits at that race" {
   set_time_limit(120s)
   tab = open_with_season(1, "gentle", ["4 1 2+ 3"])
