@@ -100,7 +100,7 @@ progress::-moz-progress-bar { background: var(--flower, var(--sun)) }
 .season-table { display: grid; gap: 4px }
 .season-table .record { text-align: end }
 .bonus { font-weight: 700; color: var(--sun) }
-.not-counted { padding: 8px 12px; border-radius: 10px; background: #57479c }
+.not-counted, .not-started { padding: 8px 12px; border-radius: 10px; background: #57479c }
 
 .time-lapse h2 { margin: 0; font-size: 1.15rem; color: var(--sun) }
 .time-lapse input { flex: 1; min-width: 0 }

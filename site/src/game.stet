@@ -38,6 +38,9 @@ pub var film = Film(@race)
 pub var has_counted = false
 pub var season_after: Season? = none
 
+// Whether this screen is shown in place of a race that could no longer have counted.
+pub var was_turned_back = false
+
 // A frame is seldom a whole number of ticks, so the rest is carried over.
 var ticks_due = 0.0
 
@@ -67,6 +70,12 @@ pub fn change_wall(step: Int) {
 pub fn choose_pot(pot: Pot) { begin(:ready, chosen: pot) }
 
 pub fn start() {
+  if @season is some(shown) and not saved.is_waiting_at(shown) {
+    continue_season(copy shown.id)
+    @was_turned_back = true
+    return
+  }
+
   begin(:racing, chosen: @race.players_pot)
   sound.play_start()
 }
@@ -74,7 +83,7 @@ pub fn start() {
 // The choice of pot is kept, unless another tab has moved the season on from this race.
 pub fn start_again() {
   raced = @season else return start()
-  if saved.find_season(raced.id) == raced {
+  if saved.is_waiting_at(raced) {
     choose_pot(@race.players_pot)
   } else {
     continue_season(copy raced.id)
@@ -108,6 +117,9 @@ fn begin(next: Phase, chosen: Pot? = none) {
   @film = Film(@race)
   @season_after = none
   @ticks_due = 0.0
+
+  // The reason stays while a pot or a wall is chosen, so that the buttons don't move.
+  if next != @phase { @was_turned_back = false }
   @phase = next
   steering.reset()
 }

@@ -34,6 +34,7 @@ pub fn remember_finish(finish: Record) {
 
 pub fn start_season(fresh: Season) -> Season { @scorebook.change(it => it.start(fresh)) }
 pub fn find_season(id: Str) -> Season? { @scorebook.value.find(id) }
+pub fn is_waiting_at(shown: Season) -> Bool { @scorebook.value.is_waiting_at(shown) }
 pub fn abandon_season(id: Str) { @scorebook.change(it => it.abandon(id)) }
 
 // Returns the season with this race scored, or none if the race doesn't count.

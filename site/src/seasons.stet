@@ -50,8 +50,13 @@ pub view SeasonOffer() {
   </section>
 }
 
+pub view NotStarted(reason: Str) {
+  if game.was_turned_back { <p class="not-started" role="alert">{reason}</p> }
+}
+
 pub view LineUp(season: Season) {
   <h1>{race_title(season)}</h1>
+  <NotStarted reason="Another tab has already scored that race."/>
   <p class="lead" aria-live="polite">
     "Wall {season.wall()}, against {season.skill.name} rivals. You start from the "
     <b class="glory">"{game.race.pot(player).label} pot"</b> "."

@@ -221,7 +221,8 @@ test "whatever another tab has saved, a race starts just if the saved season is 
   // Each of these has what's saved, and the round that this tab's season is then at.
   var meanwhile: List<(Text, Int?)> = [
     ("\{}", none),
-    ("weeds", none),
+    // An open tab keeps its season when the save can't be read, and its race then counts.
+    ("weeds", some(round)),
     (season_after(round).replace("kept", "newer"), none),
   ]
   for later in round..4 { meanwhile.push((season_after(later), some(later))) }
@@ -240,6 +241,20 @@ test "whatever another tab has saved, a race starts just if the saved season is 
       expect tab.texts(css("h1")) == ["Race {later + 1} of 4"]
       expect tab.attribute(pot_button(later + 1), "aria-pressed") == "true"
     }
+  }
+}
+
+test "the reason that a race didn't start stays while a pot is chosen, and goes with the screen" {
+  set_time_limit(120s)
+  tab = open_with_season(1, "gentle", [])
+  tab.click("Continue season")
+  tab.store(:local, "season", season_after(1))
+  tab.click("Start the race")
+  tab.click(pot_button(3))
+  expect tab.is_visible(css(".not-started"))
+  for button in ["Not now", "Continue season"] {
+    tab.click(button)
+    expect not tab.is_visible(css(".not-started"))
   }
 }
 

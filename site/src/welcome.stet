@@ -4,7 +4,7 @@ import widgets/shortcuts { KeyCaps }
 import ./game
 import ./rules/rival { Skill }
 import ./saved { BestTime }
-import ./seasons { SeasonOffer }
+import ./seasons { NotStarted, SeasonOffer }
 
 pub view Welcome() {
   <h1>"Race for the Sun Patch"</h1>
@@ -34,6 +34,7 @@ pub view Welcome() {
       }
     </div>
   </div>
+  <NotStarted reason="Another tab has finished or abandoned that season."/>
   <button class="primary large" autofocus on.click={game.start()}>"Start climbing"</button>
   <BestTime contest={game.contest}/>
   <SeasonOffer/>

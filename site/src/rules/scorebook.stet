@@ -27,6 +27,9 @@ pub fn Scorebook.find(self, id: Str) -> Season? {
   if @season is some(kept) and kept.id == id { kept } else { none }
 }
 
+// Whether the kept season is still just as a tab has it, so that its next race may start.
+pub fn Scorebook.is_waiting_at(self, shown: Season) -> Bool { @season == shown }
+
 pub fn Scorebook.abandon(edit self, id: Str) {
   claim if (old @season)?.id == id { @season is none } else { identical(self, old self) }
 
@@ -64,6 +67,16 @@ pub fn Scorebook.score(edit self, raced: Season, players_pot: Pot, card: Card) -
 }
 
 type Finish = (Pot, Card)
+
+spec fn counts(book: Scorebook, raced: Season, finish: Finish) -> Bool {
+  var written = book
+  written.score(raced, finish.0, finish.1) is not none
+}
+
+// A race that may start will count, from any pot that's offered, unless another tab gets in first.
+pub proof fn starts_only_what_can_count(book: Scorebook, shown: Season, finish: Finish) {
+  claim if book.is_waiting_at(shown) and shown.can_choose(finish.0) { counts(book, shown, finish) }
+}
 
 spec fn counts_twice(book: Scorebook, raced: Season, first: Finish, second: Finish) -> Bool {
   var written = book
