@@ -87,6 +87,34 @@ fn is_in_view(tab: BrowserTab, target: Str, window_height: Int) -> Bool {
   box.y >= 0.0 and box.y + box.height <= F64(window_height)
 }
 
+const short_phones = [(375, 553), (320, 568), (320, 480)]
+
+fn tap_after_scrolling_down(tab: BrowserTab, button: Str) {
+  tab.scroll_by(css(".panel"), 0.0, 2000.0)
+  tab.tap(button)
+}
+
+// Whether each match is wholly in the part of the panel that shows.
+fn is_in_panel(tab: BrowserTab, target: Str) -> Bool {
+  panel = tab.bounding_box(css(".panel"))
+  tab.bounding_boxes(target)
+    .all(box => panel.y <= box.y and box.y + box.height <= panel.y + panel.height)
+}
+
+fn expect_line_up_in_view(tab: BrowserTab) {
+  expect is_in_panel(tab, css("h1")) and is_in_panel(tab, css(".lead"))
+  expect is_in_panel(tab, css(".line-up button")) and is_in_panel(tab, "Start the race")
+}
+
+test "on a short phone, a new season opens with its heading, its pots and its button in view" {
+  set_time_limit(120s)
+  (width, height) = short_phones[each(0..3)]
+  tab = open_on_phone(width, height)
+  tap_after_scrolling_down(tab, "Start a season")
+  expect tab.texts(css("h1")) == ["Race 1 of 4"]
+  expect_line_up_in_view(tab)
+}
+
 test "the wall still shows on half of a phone's screen" {
   tab = open_game()
   tab.resize(412, 390)
