@@ -115,6 +115,38 @@ test "on a short phone, a new season opens with its heading, its pots and its bu
   expect_line_up_in_view(tab)
 }
 
+test "however it's reached, the screen before a race opens in view, and a race at its top" {
+  set_time_limit(5m)
+  (width, height) = short_phones[each(0..3)]
+  tab = open_on_phone(width, height)
+
+  // This has the longest sentence that there is.
+  tab.store(:local, "season", season_text(97, "ruthless", ["1 2 3 4"]))
+  tap_after_scrolling_down(tab, "Continue season")
+  expect_line_up_in_view(tab)
+
+  tap_after_scrolling_down(tab, "Start the race")
+  expect is_in_panel(tab, css("h1"))
+  tap_after_scrolling_down(tab, "Pause")
+  tab.tap("Start again")
+  expect_line_up_in_view(tab)
+
+  tab.tap("Start the race")
+  climb_straight_up(tab)
+  tap_after_scrolling_down(tab, "Next race")
+  expect_line_up_in_view(tab)
+
+  // Another tab scores this race, and later ends the season.
+  tab.store(:local, "season", season_text(97, "ruthless", ["1 2 3 4"; 3]))
+  tap_after_scrolling_down(tab, "Start the race")
+  expect_line_up_in_view(tab)
+  expect is_in_panel(tab, css(".not-started"))
+
+  tab.store(:local, "season", "\{}")
+  tap_after_scrolling_down(tab, "Start the race")
+  expect is_in_panel(tab, css(".not-started")) and is_in_panel(tab, "Start climbing")
+}
+
 test "the wall still shows on half of a phone's screen" {
   tab = open_game()
   tab.resize(412, 390)
