@@ -163,6 +163,7 @@ progress::-moz-progress-bar { background: var(--flower, var(--sun)) }
   .game { grid-template: minmax(0, 1fr) auto / minmax(0, 1fr) }
   .panel { max-height: 48dvh; gap: 10px; padding: 12px 14px }
   :is(.phase-welcome, .phase-finished.in-season) .panel { max-height: 64dvh }
+  .phase-ready .panel { max-height: clamp(48dvh, 340px, 70dvh) }
   .panel h1 { font-size: 1.7rem }
   .placings :is(th, td) { height: auto; padding-block: 3px }
   .phase-finished .summary { order: 1 }
@@ -184,11 +185,12 @@ progress::-moz-progress-bar { background: var(--flower, var(--sun)) }
   .growth dl, .growth ~ .how { display: none }
   .actions button { padding-inline: 8px }
 
-  /* The pots and the button that starts the race are in view together. */
+  /* The heading, the pots and the button that starts the race are in view together. */
   .phase-ready .panel { gap: 8px; padding-block: 10px }
   .phase-ready .panel h1 { font-size: 1.4rem }
   .phase-ready .lead { font-size: 0.95rem; line-height: 1.3 }
   .pot-choice .record { font-size: 0.78rem }
+  .not-started { padding: 4px 8px; font-size: 0.85rem; line-height: 1.3 }
 
   /* At the bottom it would hide the seedling. This is just below the sun patch's signpost. */
   .advice { inset: 6% 6px auto; padding: 3px 10px; font-size: 0.75rem; line-height: 1.2 }

@@ -40,6 +40,9 @@ task pause_when_left {
 view Page() {
   var listener = shortcuts.Listener()
 
+  // Each screen gets a new panel, so that it doesn't open as far down as the last was scrolled.
+  live screen = (if game.phase == :paused { :racing } else { game.phase }, game.season?.round())
+
   fn press_key(event: KeyEvent) {
     if game.phase == :ready and @listener.press(event, pot_commands) is some(move) {
       // An arrow that's held down mustn't spin through the pots.
@@ -69,7 +72,7 @@ view Page() {
       if game.phase is :racing | :paused { <Advice/> }
       if game.finished_season is some(season) { <Petals season={season}/> }
     </div>
-    <aside class="panel">
+    <aside class="panel" key={@screen}>
       match game.phase {
         :welcome => <Welcome/>
         :ready => if game.season is some(season) { <LineUp season={season}/> }

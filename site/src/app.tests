@@ -89,8 +89,10 @@ fn is_in_view(tab: BrowserTab, target: Str, window_height: Int) -> Bool {
 
 const short_phones = [(375, 553), (320, 568), (320, 480)]
 
+// Without the wait, the page would drop this as the second half of a double tap.
 fn tap_after_scrolling_down(tab: BrowserTab, button: Str) {
   tab.scroll_by(css(".panel"), 0.0, 2000.0)
+  wait(750ms)
   tab.tap(button)
 }
 
