@@ -1,5 +1,8 @@
 # Reviews
 
+The four bugs below have since been fixed, and the owner has settled the questions. README.md has
+the rules as they stand.
+
 ## 2027-01-08, at dd586df, after choosing a pot was added
 
 ### Bugs, worst first
