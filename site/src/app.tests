@@ -36,14 +36,22 @@ test "shade is drawn on the side that's away from the sun" {
   expect shows(tab, 85, 1165, is_shadow) and not shows(tab, 85, 1040, is_shadow)
 }
 
+// Whether there's a match, and each is wholly in the window and in the part of the panel that
+// shows.
+fn is_in_view(tab: BrowserTab, target: Str, window_height: Int) -> Bool {
+  panel = tab.bounding_box(css(".panel"))
+  (top, bottom) = (max(panel.y, 0.0), min(panel.y + panel.height, F64(window_height)))
+  boxes = tab.bounding_boxes(target)
+  not boxes.is_empty() and boxes.all(box => top <= box.y and box.y + box.height <= bottom)
+}
+
 test "the game fits a phone, upright or on its side" {
   (width, height) = each((360, 700), (800, 380))
   tab = open_game()
   tab.resize(width, height)
   tab.click("Start climbing")
   expect not tab.overflows_horizontally(css("html, .panel"))
-  button = tab.bounding_box("Let go")
-  expect button.y + button.height <= F64(height)
+  expect is_in_view(tab, "Let go", height)
   expect tab.bounding_box(css("canvas")).height >= 380.0
 }
 
@@ -82,11 +90,6 @@ test "on a phone the pots are in view and large enough to tap, and stay put as t
   }
 }
 
-fn is_in_view(tab: BrowserTab, target: Str, window_height: Int) -> Bool {
-  box = tab.bounding_box(target)
-  box.y >= 0.0 and box.y + box.height <= F64(window_height)
-}
-
 const short_phones = [(375, 553), (320, 568), (320, 480)]
 
 // Without the wait, the page would drop this as the second half of a double tap.
@@ -96,16 +99,11 @@ fn tap_after_scrolling_down(tab: BrowserTab, button: Str) {
   tab.tap(button)
 }
 
-// Whether each match is wholly in the part of the panel that shows.
-fn is_in_panel(tab: BrowserTab, target: Str) -> Bool {
-  panel = tab.bounding_box(css(".panel"))
-  tab.bounding_boxes(target)
-    .all(box => panel.y <= box.y and box.y + box.height <= panel.y + panel.height)
-}
-
-fn expect_line_up_in_view(tab: BrowserTab) {
-  expect is_in_panel(tab, css("h1")) and is_in_panel(tab, css(".lead"))
-  expect is_in_panel(tab, css(".line-up button")) and is_in_panel(tab, "Start the race")
+// All that's needed to start a season's race can be seen without scrolling.
+fn expect_opens_in_view(tab: BrowserTab, height: Int) {
+  expect is_in_view(tab, css("h1"), height) and is_in_view(tab, css(".lead"), height)
+  expect is_in_view(tab, css(".line-up button"), height)
+    and is_in_view(tab, "Start the race", height)
 }
 
 test "on a short phone, a new season opens with its heading, its pots and its button in view" {
@@ -114,7 +112,7 @@ test "on a short phone, a new season opens with its heading, its pots and its bu
   tab = open_on_phone(width, height)
   tap_after_scrolling_down(tab, "Start a season")
   expect tab.texts(css("h1")) == ["Race 1 of 4"]
-  expect_line_up_in_view(tab)
+  expect_opens_in_view(tab, height)
 }
 
 test "however it's reached, the screen before a race opens in view, and a race at its top" {
@@ -125,28 +123,28 @@ test "however it's reached, the screen before a race opens in view, and a race a
   // This has the longest sentence that there is.
   tab.store(:local, "season", season_text(97, "ruthless", ["1 2 3 4"]))
   tap_after_scrolling_down(tab, "Continue season")
-  expect_line_up_in_view(tab)
+  expect_opens_in_view(tab, height)
 
   tap_after_scrolling_down(tab, "Start the race")
-  expect is_in_panel(tab, css("h1"))
+  expect is_in_view(tab, css("h1"), height)
   tap_after_scrolling_down(tab, "Pause")
   tab.tap("Start again")
-  expect_line_up_in_view(tab)
+  expect_opens_in_view(tab, height)
 
   tab.tap("Start the race")
   climb_straight_up(tab)
   tap_after_scrolling_down(tab, "Next race")
-  expect_line_up_in_view(tab)
+  expect_opens_in_view(tab, height)
 
   // Another tab scores this race, and later ends the season.
   tab.store(:local, "season", season_text(97, "ruthless", ["1 2 3 4"; 3]))
   tap_after_scrolling_down(tab, "Start the race")
-  expect_line_up_in_view(tab)
-  expect is_in_panel(tab, css(".not-started"))
+  expect_opens_in_view(tab, height)
+  expect is_in_view(tab, css(".not-started"), height)
 
   tab.store(:local, "season", "\{}")
   tap_after_scrolling_down(tab, "Start the race")
-  expect is_in_panel(tab, css(".not-started")) and is_in_panel(tab, "Start climbing")
+  expect is_in_view(tab, css(".not-started"), height) and is_in_view(tab, "Start climbing", height)
 }
 
 test "the wall still shows on half of a phone's screen" {

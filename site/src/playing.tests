@@ -19,6 +19,12 @@ pub fn open_on_phone(width: Int, height: Int, browser: Str = "tab") -> BrowserTa
   tab
 }
 
+// Call this on the first screen, while that's at wall 1.
+pub fn choose_contest(tab: BrowserTab, wall: Int, rivals: Str) {
+  for _ in 1..wall { tab.click("Next wall") }
+  tab.click(rivals)
+}
+
 // The camera is kept still, so that a test can tell where everything is.
 pub fn start_race() -> BrowserTab {
   tab = open_game()

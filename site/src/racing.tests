@@ -1,5 +1,7 @@
 import test_tabs { css, role, wait }
-import ./playing { open_game, open_with_season, point_to, start_race, wait_for_results }
+import ./playing {
+  choose_contest, open_game, open_with_season, point_to, start_race, wait_for_results,
+}
 
 with test_tabs
 
@@ -45,8 +47,7 @@ test "the standings are in order of height" {
 test "the standings hold steady while a rival twines along the top strings to the patch" {
   set_time_limit(180s)
   tab = open_game()
-  for _ in 1..8 { tab.click("Next wall") }
-  tab.click("Keen")
+  choose_contest(tab, 8, "Keen")
   tab.click("Start climbing")
   tab.key_down("up")
   wait(63.75s)

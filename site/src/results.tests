@@ -1,7 +1,7 @@
 import test_tabs { TestColor, becomes_true, css, role, wait }
 import ./playing {
-  climb_straight_up, expect_whole_tables, is_blue, open_game, open_on_phone, shows, start_race,
-  wait_for_results,
+  choose_contest, climb_straight_up, expect_whole_tables, is_blue, open_game, open_on_phone, shows,
+  start_race, wait_for_results,
 }
 import ./rules/film { Film }
 import ./rules/race { Race }
@@ -29,8 +29,7 @@ test "the results are those of the race that was played, against the rivals that
   (wall, skill, verdict) =
     each((1, Skill.gentle, "The sun patch is yours!"), (4, Skill.ruthless, "You came second"))
   tab = open_game()
-  for _ in 1..wall { tab.click("Next wall") }
-  tab.click(skill.label)
+  choose_contest(tab, wall, skill.label)
   tab.click("Start climbing")
   climb_straight_up(tab)
   expect tab.texts(css("h1")) == [verdict]
@@ -51,23 +50,10 @@ test "the results are those of the race that was played, against the rivals that
     == ["Your leaves earned {earned} units of growth, and you spent {spent}."]
 }
 
-test "rivals that are shaded for much of the day go on climbing" {
-  set_time_limit(180s)
-  tab = open_game()
-  for _ in 1..14 { tab.click("Next wall") }
-  tab.click("Ruthless")
-  tab.click("Start climbing")
-  climb_straight_up(tab)
-
-  rows = tab.texts(css("tbody tr"))
-  expect rows[2..] == ["3. Bindweed 72.3 s 0 s 38 s", "4. Runner bean 84% up 4 s 57 s"]
-}
-
-test "the results show whole on a touch screen" {
+test "rivals shaded for much of the day go on climbing, and their rows show whole on a touch screen" {
   set_time_limit(300s)
   tab = open_on_phone(320, 568)
-  for _ in 1..14 { tab.click("Next wall") }
-  tab.click("Ruthless")
+  choose_contest(tab, 14, "Ruthless")
   tab.click("Start climbing")
   climb_straight_up(tab)
   expect tab.texts(css("tr")) == [

@@ -21,7 +21,7 @@ test "a time is kept for its own wall and rivals, whatever another tab chooses m
   tab.store(:local, "progress", `{"contest":{"wall":7,"skill":"ruthless"},"records":[]}`)
   climb_straight_up(tab)
 
-  // The same climb takes 41.4 s on the first wall.
+  // The same climb takes 41.3 s on the first wall.
   won = "★ Won. Your best here against gentle rivals is 40.5 s."
   expect tab.texts(css(".record")) == [won]
   tab.click("Next wall")

@@ -1,6 +1,6 @@
 import test_tabs { BrowserTab, css, role, wait }
 import ./playing {
-  climb_straight_up, expect_whole_tables, is_blue, shows, open_game, open_on_phone,
+  choose_contest, climb_straight_up, expect_whole_tables, is_blue, shows, open_game, open_on_phone,
   open_with_season, pot_button, pots_on_offer, season_offer, season_text, wait_for_results,
 }
 
@@ -16,8 +16,7 @@ fn race_straight_up(tab: BrowserTab) {
 test "a season's first race ends as a single race does, and only a vine that arrived has the bonus" {
   set_time_limit(180s)
   tab = open_game()
-  for _ in 1..8 { tab.click("Next wall") }
-  tab.click("Keen")
+  choose_contest(tab, 8, "Keen")
   tab.click("Start a season")
   race_straight_up(tab)
   expect tab.texts(css("tbody td:nth-child(2)"))[..4] == ["49.3 s", "66.0 s", "73.7 s", "99% up"]
@@ -59,8 +58,7 @@ test "a season outlasts a reload, a race that's left and a single race, and sets
   tab.press("p")
   tab.click("Leave the race")
   tab.click("Ruthless")
-  for _ in 1..50 { tab.click("Next wall") }
-  tab.click("Start climbing")
+  choose_contest(tab, 50, "Start climbing")
   wait(250ms)
   expect tab.texts(css("h1")) == ["Wall 50"] and shows(tab, 140, 1155, is_blue)
   climb_straight_up(tab)

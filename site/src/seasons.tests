@@ -5,60 +5,6 @@ import ./playing {
 
 with test_tabs
 
-test "a season starts on the chosen wall, against the chosen rivals, and waits for the player" {
-  tab = open_game()
-  tab.click("Previous wall")
-  tab.click("Keen")
-  tab.click("Start a season")
-  wait(5s)
-  expect tab.texts(css("h1")) == ["Race 1 of 4"]
-  expect tab.texts(css(".lead")) == ["Wall 99, against keen rivals. You start from the left pot."]
-
-  tab.click("Start the race")
-  expect tab.texts(role(:timer)) == ["Sunset in 80 s"]
-  tab.reload()
-  expect season_offer(tab) == "Keen rivals. Race 1 of 4 is next, and you have 0 points."
-  expect not tab.is_visible("Start a season")
-}
-
-test "each race shows its wall and its pots, and marks the player's on the wall" {
-  set_time_limit(120s)
-  (round, wall, pot, order) = each(
-    (0, 98, "left", "You, Runner bean, Bindweed, Black-eyed Susan"),
-    (1, 99, "second", "Black-eyed Susan, You, Runner bean, Bindweed"),
-    (2, 1, "third", "Bindweed, Black-eyed Susan, You, Runner bean"),
-    (3, 2, "right", "Runner bean, Bindweed, Black-eyed Susan, You"),
-  )
-
-  tab = open_with_season(98, "keen", ["1 2 3 4"; 3][..round])
-  tab.click("Continue season")
-  wait(250ms)
-  expect tab.texts(css("h1")) == ["Race {round + 1} of 4"]
-  expect tab.texts(css(".lead"))
-    == ["Wall {wall}, against keen rivals. You start from the {pot} pot."]
-  expect tab.texts(css(".line-up b")).join(", ") == order
-  for index, x in [140, 380, 620, 860] {
-    expect shows(tab, x + 70, 1178, is_blue) == (index == round)
-  }
-
-  // Then it's the player's tip that climbs out of that pot.
-  tab.click("Start the race")
-  tab.press("z")
-  wait(250ms)
-  expect tab.texts(css("h1")) == ["Wall {wall}"]
-  for index, x in [140, 380, 620, 860] { expect shows(tab, x, 1155, is_blue) == (index == round) }
-}
-
-test "a race opens with the leftmost pot that the player hasn't had" {
-  tab = open_with_season(1, "keen", ["1 2 3 4"; 2], pots: "second left right third")
-  tab.click("Continue season")
-  expect tab.texts(css(".lead b")) == ["third pot"]
-  tab.click("Not now")
-  tab.store(:local, "season", season_text(1, "keen", ["1 2 3 4"], pots: "right second third left"))
-  tab.click("Continue season")
-  expect tab.texts(css(".lead b")) == ["left pot"]
-}
-
 const pots_across = [140, 380, 620, 860]
 
 const line_ups = [
@@ -88,6 +34,47 @@ fn expect_climbing_from(tab: BrowserTab, number: Int) {
   tab.press("z")
   wait(250ms)
   for index, x in pots_across { expect shows(tab, x, 1155, is_blue) == (index + 1 == number) }
+}
+
+test "a season starts on the chosen wall, against the chosen rivals, and waits for the player" {
+  tab = open_game()
+  tab.click("Previous wall")
+  tab.click("Keen")
+  tab.click("Start a season")
+  wait(5s)
+  expect tab.texts(css("h1")) == ["Race 1 of 4"]
+  expect tab.texts(css(".lead")) == ["Wall 99, against keen rivals. You start from the left pot."]
+
+  tab.click("Start the race")
+  expect tab.texts(role(:timer)) == ["Sunset in 80 s"]
+  tab.reload()
+  expect season_offer(tab) == "Keen rivals. Race 1 of 4 is next, and you have 0 points."
+  expect not tab.is_visible("Start a season")
+}
+
+test "each race shows its wall and its pots, and marks the player's on the wall" {
+  set_time_limit(120s)
+  (round, wall, pot) = each((0, 98, "left"), (1, 99, "second"), (2, 1, "third"), (3, 2, "right"))
+  tab = open_with_season(98, "keen", ["1 2 3 4"; 3][..round])
+  tab.click("Continue season")
+  expect_chosen(tab, round + 1)
+  expect tab.texts(css("h1")) == ["Race {round + 1} of 4"]
+  expect tab.texts(css(".lead"))
+    == ["Wall {wall}, against keen rivals. You start from the {pot} pot."]
+
+  tab.click("Start the race")
+  expect_climbing_from(tab, round + 1)
+  expect tab.texts(css("h1")) == ["Wall {wall}"]
+}
+
+test "a race opens with the leftmost pot that the player hasn't had" {
+  tab = open_with_season(1, "keen", ["1 2 3 4"; 2], pots: "second left right third")
+  tab.click("Continue season")
+  expect tab.texts(css(".lead b")) == ["third pot"]
+  tab.click("Not now")
+  tab.store(:local, "season", season_text(1, "keen", ["1 2 3 4"], pots: "right second third left"))
+  tab.click("Continue season")
+  expect tab.texts(css(".lead b")) == ["left pot"]
 }
 
 test "the screen follows each choice of pot, and the race starts from the last" {
