@@ -108,3 +108,10 @@ pub fn pots_on_offer(tab: BrowserTab) -> List<Int> {
 }
 
 pub fn season_offer(tab: BrowserTab) -> Text { tab.texts(css(".season-offer p"))[0] }
+
+pub fn table_rows(tab: BrowserTab) -> List<Text> { tab.texts(css(".season-table tbody tr")) }
+
+pub fn race_straight_up(tab: BrowserTab) {
+  tab.click("Start the race")
+  climb_straight_up(tab)
+}

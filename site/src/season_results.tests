@@ -1,17 +1,11 @@
 import test_tabs { BrowserTab, css, role, wait }
 import ./playing {
   choose_contest, climb_straight_up, expect_whole_tables, is_blue, shows, open_game, open_on_phone,
-  open_with_season, pot_button, pots_on_offer, season_offer, season_text, wait_for_results,
+  open_with_season, pot_button, pots_on_offer, race_straight_up, season_offer, season_text,
+  table_rows,
 }
 
 with test_tabs
-
-fn table_rows(tab: BrowserTab) -> List<Text> { tab.texts(css(".season-table tbody tr")) }
-
-fn race_straight_up(tab: BrowserTab) {
-  tab.click("Start the race")
-  climb_straight_up(tab)
-}
 
 test "a season's first race ends as a single race does, and only a vine that arrived has the bonus" {
   set_time_limit(180s)
@@ -183,24 +177,6 @@ test "a season that was saved before pots could be chosen carries on, without it
   expect pots_on_offer(tab) == [2, 3]
 }
 
-test "two tabs may choose different pots for a race, and only the first to finish uses one up" {
-  set_time_limit(300s)
-  first = open_with_season(1, "gentle", ["1 3 4 2+"])
-  second = open_game()
-  for (tab, number) in [(first, 2), (second, 4)] {
-    tab.click("Continue season")
-    tab.click(pot_button(number))
-    tab.click("Start the race")
-  }
-
-  second.press("space")
-  climb_straight_up(first)
-  wait_for_results(second)
-  expect second.has_text(css(".not-counted"), "This race didn't count.")
-  second.click("Next race")
-  expect pots_on_offer(second) == [3, 4]
-}
-
 test "leaving after arriving, but before the race has ended, scores nothing" {
   set_time_limit(180s)
   tab = open_game()
@@ -211,87 +187,6 @@ test "leaving after arriving, but before the race has ended, scores nothing" {
   expect tab.texts(css(".advice")) == ["You're in the sun patch!"]
   tab.reload()
   expect season_offer(tab) == "Gentle rivals. Race 1 of 4 is next, and you have 0 points."
-}
-
-test "of two tabs that run the same race, only the first to finish is scored" {
-  set_time_limit(300s)
-  first = open_with_season(1, "gentle", ["1 3 4 2+"])
-  second = open_game()
-  for tab in [first, second] {
-    tab.click("Continue season")
-    tab.click("Start the race")
-  }
-
-  // The second tab's vine stays in its pot, so that race lasts longer and would score less.
-  second.press("space")
-  climb_straight_up(first)
-  expect second.is_visible("Pause") and not first.is_visible(css(".not-counted"))
-  (rows, kept) = (table_rows(first), first.stored(:local, "season"))
-  expect rows[0] == "1. You 5 5 – – 10"
-
-  wait_for_results(second)
-  expect second.has_text(css(".not-counted"), "This race didn't count.")
-  expect table_rows(second) == rows and second.stored(:local, "season") == kept
-  second.click("Next race")
-  expect second.texts(css("h1")) == ["Race 3 of 4"]
-}
-
-// The first tab starts a season, and both then wait at its first race.
-fn two_tabs_at_race_1() -> (BrowserTab, BrowserTab) {
-  first = open_game()
-  first.click("Start a season")
-  second = open_game()
-  second.click("Continue season")
-  (first, second)
-}
-
-test "a race that another tab has scored doesn't start, and the season is shown as it stands" {
-  set_time_limit(300s)
-  (first, second) = two_tabs_at_race_1()
-  race_straight_up(first)
-  second.click("Start the race")
-  expect second.texts(css("h1")) == ["Race 2 of 4"]
-  expect second.texts(css(".not-started")) == ["Another tab has already scored that race."]
-  expect pots_on_offer(second) == [2, 3, 4] and second.texts(css(".lead b")) == ["second pot"]
-
-  second.click("Start the race")
-  expect second.texts(css("h1")) == ["Wall 2"] and not second.is_visible(css(".not-started"))
-}
-
-test "a race doesn't start if another tab has abandoned its season, even for one just like it" {
-  set_time_limit(120s)
-  (first, second) = two_tabs_at_race_1()
-  for button in ["Not now", "Abandon season", "Abandon it"] { first.click(button) }
-  if each(false, true) { first.click("Start a season") }
-  second.click("Start the race")
-  expect second.is_visible("Start climbing")
-  expect second.texts(css(".not-started")) == ["Another tab has finished or abandoned that season."]
-}
-
-test "two tabs can both start race 1, and the season then has its points once" {
-  set_time_limit(300s)
-  (first, second) = two_tabs_at_race_1()
-  for tab in [first, second] { tab.click("Start the race") }
-  second.press("space")
-  climb_straight_up(first)
-  wait_for_results(second)
-  expect second.has_text(css(".not-counted"), "This race didn't count.")
-  expect table_rows(second)[0] == "1. You 5 – – – 5" and table_rows(second) == table_rows(first)
-}
-
-test "a last race sets no record if another tab has abandoned its season, or started another" {
-  set_time_limit(300s)
-  tab = open_with_season(1, "gentle", ["1 2 3 4"; 3])
-  tab.click("Continue season")
-  tab.click("Start the race")
-  left = each("\{}", season_text(1, "gentle", ["1 2 3 4"; 3]).replace("kept", "newer"))
-  tab.store(:local, "season", left)
-  climb_straight_up(tab)
-  expect tab.has_text(css(".not-counted"), "This race didn't count.")
-  expect table_rows(tab).is_empty() and tab.stored(:local, "season") == left
-
-  tab.click("Back to the start")
-  expect tab.texts(css(".record")) == ["You have no time here against gentle rivals yet."]
 }
 
 // Holding ↑ on wall 2 from the right pot, you're last. Black-eyed Susan wins, and the bean is

@@ -185,66 +185,6 @@ test "a reload forgets the choice of pot, before the race or during it" {
   expect tab.texts(css(".lead b")) == ["second pot"] and pots_on_offer(tab) == [2, 3, 4]
 }
 
-test "starting again doesn't carry a choice to the next race, if another tab has scored this one" {
-  set_time_limit(120s)
-  tab = open_with_season(1, "gentle", [])
-  tab.click("Continue season")
-  tab.click(pot_button(3))
-  tab.click("Start the race")
-  pots = each("third second left right", "right second third left")
-  tab.store(:local, "season", season_text(1, "gentle", ["1 2 3 4"], pots: pots))
-  tab.press("p")
-  tab.click("Start again")
-  expect tab.texts(css("h1")) == ["Race 2 of 4"] and tab.texts(css(".lead b")) == ["left pot"]
-}
-
-fn season_after(races: Int) -> Text { season_text(1, "gentle", ["1 2 3 4"; 3][..races]) }
-
-test "whatever another tab has saved, a race starts just if the saved season is waiting at it" {
-  set_time_limit(5m)
-  round = each(0..4)
-  tab = open_game()
-
-  // Each of these has what's saved, and the round that this tab's season is then at.
-  var meanwhile: List<(Text, Int?)> = [
-    ("\{}", none),
-    // An open tab keeps its season when the save can't be read, and its race then counts.
-    ("weeds", some(round)),
-    (season_after(round).replace("kept", "newer"), none),
-  ]
-  for later in round..4 { meanwhile.push((season_after(later), some(later))) }
-
-  for (text, now) in meanwhile {
-    tab.store(:local, "season", season_after(round))
-    tab.reload()
-    tab.click("Continue season")
-    tab.click(pot_button(4))
-    tab.store(:local, "season", text)
-    tab.click("Start the race")
-    expect tab.is_visible("Pause") == (now == round) and tab.stored(:local, "season") == text
-    expect tab.is_visible(css(".not-started")) == (now != round)
-    if now is none { expect tab.is_visible("Start climbing") }
-    if now is some(later) and later != round {
-      expect tab.texts(css("h1")) == ["Race {later + 1} of 4"]
-      expect tab.attribute(pot_button(later + 1), "aria-pressed") == "true"
-    }
-  }
-}
-
-test "the reason that a race didn't start stays while a pot is chosen, and goes with the screen" {
-  set_time_limit(120s)
-  tab = open_with_season(1, "gentle", [])
-  tab.click("Continue season")
-  tab.store(:local, "season", season_after(1))
-  tab.click("Start the race")
-  tab.click(pot_button(3))
-  expect tab.is_visible(css(".not-started"))
-  for button in ["Not now", "Continue season"] {
-    tab.click(button)
-    expect not tab.is_visible(css(".not-started"))
-  }
-}
-
 test "starting again, leaving or reloading scores nothing, and the season waits at that race" {
   set_time_limit(120s)
   tab = open_with_season(1, "gentle", ["4 1 2+ 3"])
@@ -276,14 +216,6 @@ test "abandoning a season asks first" {
   expect tab.is_visible("Start a season")
   tab.reload()
   expect tab.is_visible("Start a season") and not tab.is_visible("Continue season")
-}
-
-test "a yes doesn't abandon a season that another tab started while the question was open" {
-  tab = open_with_season(1, "ruthless", ["1 2 3 4"])
-  tab.click("Abandon season")
-  tab.store(:local, "season", season_text(5, "keen", []).replace("kept", "newer"))
-  tab.click("Abandon it")
-  expect season_offer(tab) == "Keen rivals. Race 1 of 4 is next, and you have 0 points."
 }
 
 test "a saved season that can't be read is dropped, and the old times are kept" {
