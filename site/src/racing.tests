@@ -128,3 +128,14 @@ test "a paused race can be started again, or left" {
   tab.click("Leave the race")
   expect tab.is_visible("Start climbing")
 }
+
+test "the whole wall stays on from one race to the next, until a reload" {
+  set_time_limit(120s)
+  tab = open_game()
+  for button in ["Start climbing", "Whole wall", "Pause", "Leave the race"] { tab.click(button) }
+  for button in ["Start a season", "Start the race"] { tab.click(button) }
+  expect tab.attribute("Whole wall", "aria-pressed") == "true"
+  tab.reload()
+  tab.click("Start climbing")
+  expect tab.attribute("Whole wall", "aria-pressed") == "false"
+}

@@ -50,6 +50,38 @@ test "the results are those of the race that was played, against the rivals that
     == ["Your leaves earned {earned} units of growth, and you spent {spent}."]
 }
 
+test "racing again is on the same wall, and the same steering gives the same results" {
+  set_time_limit(300s)
+  tab = open_game()
+  choose_contest(tab, 2, "Ruthless")
+  for button in ["Start climbing", "Race again"] {
+    tab.click(button)
+    expect tab.texts(css("h1")) == ["Wall 2"]
+    climb_straight_up(tab)
+    expect tab.texts(css("h1")) == ["You came third"]
+    expect tab.texts(css("tbody tr")) == [
+      "1. Bindweed 40.1 s 20 s 3 s",
+      "2. Runner bean 43.5 s 24 s 0 s",
+      "3. You 60.4 s 0 s 35 s",
+      "4. Black-eyed Susan 69.8 s 3 s 50 s",
+    ]
+  }
+}
+
+test "coming last sets a time with no star, and changing rivals starts from the same choices" {
+  set_time_limit(180s)
+  tab = open_game()
+  choose_contest(tab, 6, "Ruthless")
+  tab.click("Start climbing")
+  climb_straight_up(tab)
+  expect tab.texts(css("h1")) == ["You came last"]
+  expect tab.texts(css("tbody tr"))[3] == "4. You 53.9 s 1 s 20 s"
+  expect tab.texts(css(".record")) == ["Your best here against ruthless rivals is 53.9 s."]
+  tab.click("Change rivals")
+  expect tab.is_visible("Start climbing") and tab.is_visible("Wall 6")
+  expect tab.attribute("Ruthless", "aria-pressed") == "true"
+}
+
 test "rivals shaded for much of the day go on climbing, and their rows show whole on a touch screen" {
   set_time_limit(300s)
   tab = open_on_phone(320, 568)

@@ -1,4 +1,4 @@
-import test_tabs { css, open_blank_tab }
+import test_tabs { css, open_blank_tab, wait }
 import ./playing { climb_straight_up, open_game }
 
 with test_tabs
@@ -33,6 +33,20 @@ test "a time is kept for its own wall and rivals, whatever another tab chooses m
   expect tab.texts(css(".record")) == [won]
   tab.click("Keen")
   expect tab.texts(css(".record")) == ["You have no time here against keen rivals yet."]
+}
+
+test "a time is kept as soon as the player arrives, before there are any results" {
+  set_time_limit(180s)
+  tab = open_game()
+  tab.click("Start climbing")
+  tab.key_down("up")
+  wait(10s)
+  expect tab.texts(css(".advice")) == ["Slant across the rays to catch more of them."]
+  wait(32s)
+  expect tab.texts(css(".advice")) == ["You're in the sun patch!"]
+  expect not tab.is_visible("Time-lapse")
+  tab.reload()
+  expect tab.texts(css(".record")) == ["★ Won. Your best here against gentle rivals is 41.3 s."]
 }
 
 test "the game starts afresh if what's saved makes no sense" {

@@ -72,6 +72,19 @@ test "a season outlasts a reload, a race that's left and a single race, and sets
   ]
 }
 
+test "a season keeps its own wall and rivals, and leaves the first screen's choices alone" {
+  set_time_limit(180s)
+  tab = open_game()
+  for button in ["Start a season", "Not now"] { tab.click(button) }
+  choose_contest(tab, 7, "Ruthless")
+  tab.click("Continue season")
+  race_straight_up(tab)
+  expect tab.texts(css("tbody tr"))[0].starts_with("1. You 41.3 s")
+  tab.click("Not now")
+  expect tab.is_visible("Wall 7") and tab.attribute("Ruthless", "aria-pressed") == "true"
+  expect season_offer(tab) == "Gentle rivals. Race 2 of 4 is next, and you have 5 points."
+}
+
 // Each row of the race's results, as in "1. You 41.3 s".
 fn finishes(tab: BrowserTab) -> List<Text> {
   times = tab.texts(css("tbody td:nth-child(2)"))

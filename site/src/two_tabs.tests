@@ -16,6 +16,10 @@ fn two_tabs_at_race_1() -> (BrowserTab, BrowserTab) {
   (first, second)
 }
 
+fn leave_and_abandon(tab: BrowserTab) {
+  for button in ["Not now", "Abandon season", "Abandon it"] { tab.click(button) }
+}
+
 fn season_after(races: Int) -> Text { season_text(1, "gentle", ["1 2 3 4"; 3][..races]) }
 
 test "a race that another tab has scored doesn't start, and the season is shown as it stands" {
@@ -34,7 +38,7 @@ test "a race that another tab has scored doesn't start, and the season is shown 
 test "a race doesn't start if another tab has abandoned its season, even for one just like it" {
   set_time_limit(120s)
   (first, second) = two_tabs_at_race_1()
-  for button in ["Not now", "Abandon season", "Abandon it"] { first.click(button) }
+  leave_and_abandon(first)
   if each(false, true) { first.click("Start a season") }
   second.click("Start the race")
   expect second.is_visible("Start climbing")
@@ -84,6 +88,35 @@ test "the reason that a race didn't start stays while a pot is chosen, and goes 
     tab.click(button)
     expect not tab.is_visible(css(".not-started"))
   }
+}
+
+test "the reason that a season is gone stays while a wall and rivals are chosen, until a race" {
+  set_time_limit(120s)
+  (first, second) = two_tabs_at_race_1()
+  leave_and_abandon(second)
+  for button in ["Start the race", "Next wall", "Keen"] {
+    first.click(button)
+    expect first.texts(css(".not-started"))
+      == ["Another tab has finished or abandoned that season."]
+  }
+
+  first.click("Start climbing")
+  expect first.texts(css("h1")) == ["Wall 2"]
+  for button in ["Pause", "Leave the race"] { first.click(button) }
+  expect first.is_visible("Start climbing") and not first.is_visible(css(".not-started"))
+}
+
+test "starting again shows the first screen, with no reason, if another tab abandoned the season" {
+  set_time_limit(120s)
+  has_another = each(false, true)
+  (first, second) = two_tabs_at_race_1()
+  for button in ["Start the race", "Pause"] { first.click(button) }
+  leave_and_abandon(second)
+  if has_another { second.click("Start a season") }
+  first.click("Start again")
+  expect first.is_visible("Start climbing") and not first.is_visible(css(".not-started"))
+  expect first.is_visible("Continue season") == has_another
+  expect first.is_visible("Start a season") != has_another
 }
 
 test "starting again doesn't carry a choice to the next race, if another tab has scored this one" {
