@@ -3,26 +3,10 @@ import ./playing {
   choose_contest, climb_straight_up, expect_whole_tables, is_blue, open_game, open_on_phone, shows,
   start_race, wait_for_results,
 }
-import ./rules/film { Film }
-import ./rules/race { Race }
+import ./rules/driving { filmed_race }
 import ./rules/rival { Skill }
-import ./rules/shoot { Controls }
-import ./rules/sweep { Sweep }
 
 with test_tabs
-
-// The same race as `climb_straight_up`, run on the rules alone.
-fn race_without_page(wall: Int, skill: Skill) -> (Race, Film) {
-  var race = Race(wall)
-  var film = Film(race)
-  while not race.is_over() {
-    rivals = Species.all[1..].map(species => rival.controls(race, species, skill))
-    race.advance([Controls { sweep: Sweep { reach: 170 } }] + rivals)
-    film.watch(race)
-  }
-
-  (race, film)
-}
 
 test "the results are those of the race that was played, against the rivals that were chosen" {
   set_time_limit(180s)
@@ -34,7 +18,7 @@ test "the results are those of the race that was played, against the rivals that
   climb_straight_up(tab)
   expect tab.texts(css("h1")) == [verdict]
 
-  (race, film) = race_without_page(wall, skill)
+  (race, film) = filmed_race(wall, skill)
   rows = tab.texts(css("tbody tr"))
   expect rows.size == 4
   for index, species in race.arrivals.keys() {
@@ -129,7 +113,7 @@ test "the time-lapse plays the race again, and can be stopped, wound and saved" 
   expect tab.texts(role(:timer)) == stopped_at
 
   // The winner's great flower is only there at the end, and the patch starts on the right.
-  (race, _) = race_without_page(1, :gentle)
+  (race, _) = filmed_race(1, :gentle)
   crown = race.vines[0].shoot.stem_end
   (x, y) = (crown.x.to_int_clamped() - 14, crown.y.to_int_clamped())
   tab.type("Moment in the race", "0")

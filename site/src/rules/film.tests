@@ -1,6 +1,5 @@
-import ./rival { Skill }
-import ./shoot { Controls }
-import ./sweep { Sweep }
+import ./driving { race_rivals }
+import ./rival
 
 fn advance(edit race: Race, edit film: Film) {
   race.advance(Species.all.map(species => rival.controls(race, species, :gentle)))
@@ -51,24 +50,20 @@ test "the times in shade agree with a count that's kept at every tick" {
   }
 }
 
-// Runs a race on until `is_done` or its end, with the player holding ↑.
-pub fn film_holding_up(edit race: Race, edit film: Film, skill: Skill, is_done: fn(Race) -> Bool) {
-  while not race.is_over() and not is_done(race) {
-    rivals = Species.all[1..].map(species => rival.controls(race, species, skill))
-    race.advance([Controls { sweep: Sweep { reach: 170 } }] + rivals)
-    film.watch(race)
-  }
-}
-
 test "a vine's Shading stops when it arrives, though the vine under it is still shaded" {
   set_time_limit(120s)
   var race = Race(8)
   var film = Film(race)
-  film_holding_up(edit race, edit film, :keen, now => now.has_arrived(:bindweed))
+  race_rivals(
+    edit race,
+    :keen,
+    until: now => now.has_arrived(:bindweed),
+    watch: now => film.watch(now),
+  )
   (shading, arrived_at) = (film.ticks_shading(:bindweed), film.last_frame())
   shaded = Species.all.sum(species => film.ticks_shaded(species))
 
-  film_holding_up(edit race, edit film, :keen, _ => false)
+  race_rivals(edit race, :keen, watch: now => film.watch(now))
   in_its_shade = film.frames[arrived_at..].count(frame => {
     frame.marks.any(mark => mark.condition == :shaded(:bindweed))
   })

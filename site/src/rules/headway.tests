@@ -1,4 +1,5 @@
 import ./courtyard
+import ./driving { holding_up, race_rivals }
 import ./pots { Pot }
 import ./race { Race }
 import ./referee { Referee }
@@ -6,7 +7,9 @@ import ./report
 import ./rival { Skill }
 import ./shoot { Controls, Shoot }
 import ./species { Species }
+import ./support { upright_cane }
 import ./sweep { Lean, Sweep }
+import ./trellis { WallNumber }
 import ./vector { Vector }
 
 // The vine is at `from_y`, and would catch support 7 and twine to `to_y`.
@@ -28,12 +31,8 @@ test headway_between {
   60.0, 60.0, [7, 3, 7, 3]   => :detour
 }
 
-fn cane(x: F64, foot: F64, top: F64) -> Support {
-  Support { kind: :cane, foot: Vector { x, y: foot }, top: Vector { x, y: top } }
-}
-
-const pot_cane = cane(140.0, 1160.0, 1060.0)
-const side_cane = cane(200.0, 1160.0, 1060.0)
+const pot_cane = upright_cane(140.0, 1160.0, 1060.0)
+const side_cane = upright_cane(200.0, 1160.0, 1060.0)
 
 // The headway of a vine's first catches, if it takes the best sweep from the end of each support.
 fn follow_best_sweeps(count: Int, trellis: [Support]) -> List<Headway> {
@@ -50,8 +49,9 @@ fn follow_best_sweeps(count: Int, trellis: [Support]) -> List<Headway> {
 }
 
 test "a cornered vine finds a way up at the very edge of its reach" {
-  expect follow_best_sweeps(1, [pot_cane, side_cane, cane(140.0, 889.0, 800.0)]) == [:climb]
-  expect follow_best_sweeps(1, [pot_cane, side_cane, cane(140.0, 886.0, 800.0)]) == [:detour]
+  expect follow_best_sweeps(1, [pot_cane, side_cane, upright_cane(140.0, 889.0, 800.0)]) == [:climb]
+  expect follow_best_sweeps(1, [pot_cane, side_cane, upright_cane(140.0, 886.0, 800.0)])
+    == [:detour]
 }
 
 test "a cornered vine only makes a third catch when there's nothing else to catch" {
@@ -60,8 +60,6 @@ test "a cornered vine only makes a third catch when there's nothing else to catc
     == [:detour, :detour, :retreat, :retreat, :third_catch]
   expect follow_best_sweeps(1, [pot_cane]).is_empty()
 }
-
-const holding_up = Controls { sweep: Sweep { reach: 170 } }
 
 // This many units pay for three wide gaps: out, back and on again. A whole climb takes about 7,000.
 const longest_detour = 3000
@@ -119,12 +117,10 @@ fn watch(
   var race = Race(wall, players_pot: players_pot)
   var diaries = race.vines.map(vine => Diary(vine.shoot))
   var referee = Referee(race)
-  while not race.is_over() {
-    rivals = Species.all[1..].map(species => rival.controls(race, species, skill))
-    race.advance([steer(race)] + rivals)
-    referee.check_tick(race)
-    for index, vine in race.vines { diaries[index].note(vine.shoot) }
-  }
+  race_rivals(edit race, skill, steer: steer, watch: now => {
+    referee.check_tick(now)
+    for index, vine in now.vines { diaries[index].note(vine.shoot) }
+  })
 
   (race, diaries)
 }
@@ -181,10 +177,8 @@ test "all four vines make headway on the first screen, where they race by themse
   expect_headway(diaries)
 }
 
-type Wall = Int where 1 <= it <= 99
-
 test "rivals make headway however the player weaves" (
-  wall: Wall,
+  wall: WallNumber,
   skill: Skill,
   players_pot: Pot,
   leans: [Lean; 16],

@@ -1,5 +1,6 @@
 import ./courtyard
-import ./film { film_holding_up, film_of_shading }
+import ./driving { filmed_race }
+import ./film { film_of_shading }
 import ./pots { Pot }
 import ./report { race_with_ends }
 import ./rival { Skill }
@@ -31,9 +32,7 @@ test "the places score when nobody arrives, but there's no bonus" {
 }
 
 fn points_holding_up(wall: Int, skill: Skill, players_pot: Pot = :left) -> List<Int> {
-  var race = Race(wall, players_pot: players_pot)
-  var film = Film(race)
-  film_holding_up(edit race, edit film, skill, _ => false)
+  (race, film) = filmed_race(wall, skill, players_pot: players_pot)
   card_for(race, film).map(score => score.points())
 }
 

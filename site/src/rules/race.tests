@@ -1,13 +1,12 @@
 import random
+import ./driving { curl_up, race_rivals }
 import ./headway
 import ./ledger { light_per_unit }
 import ./referee { Referee }
-import ./rival
 import ./sweep { Sweep, has_way_on }
 import ./vector { Vector }
 
 const reach_up = Controls { sweep: Sweep { reach: 150 } }
-const curl_up = Controls { sweep: Sweep { reach: 50, lean: 120 }, lets_go: true }
 
 // A race that has somehow come to this, for tests that need to set the light or the standings.
 pub fn staged(
@@ -49,10 +48,12 @@ test "a seedling's first tick of light buys its first unit" {
 test "letting go as the race starts leaves a way up, on the walls where that's furthest off" {
   (wall, pot, moment) = (each(12, 36, 59), each(Pot.second, Pot.third), each(0..10))
   var race = Race(wall, players_pot: pot)
-  while race.vine(:glory).shoot.activity != :circling {
-    rivals = Species.all[1..].map(species => rival.controls(race, species, :gentle))
-    race.advance([Controls { lets_go: race.tick == moment }] + rivals)
-  }
+  race_rivals(
+    edit race,
+    :gentle,
+    steer: now => Controls { lets_go: now.tick == moment },
+    until: now => now.vine(:glory).shoot.activity == :circling,
+  )
 
   shoot = race.vine(:glory).shoot
   expect race.tick <= 20 and has_way_on(shoot.hold, shoot.tip, race.trellis)

@@ -1,3 +1,4 @@
+import ./driving { curl_up, holding_up, race_rivals }
 import ./pots { Pot }
 import ./race { staged }
 import ./rival { Skill }
@@ -7,9 +8,7 @@ import ./trellis
 import ./vector { Vector }
 import ./vine { vine_ending_at }
 
-const stay = Controls { sweep: Sweep { reach: 50, lean: 120 }, lets_go: true }
-
-const wait_on_cane = Controls { ..stay, lets_go: false }
+const wait_on_cane = Controls { ..curl_up, lets_go: false }
 
 // One vine leans out over its neighbor, while the rest wait at the tops of their canes.
 fn race_over_neighbor(climber: Species, neighbor: Species, lean: Int) -> Race {
@@ -31,14 +30,14 @@ test "a detour over a rival starves it, and the player is told" {
 
 test "the player is told who is shading them" {
   var race = race_over_neighbor(:bean, :glory, -50)
-  race.advance([Controls { sweep: Sweep { reach: 170 } }; 4])
+  race.advance([holding_up; 4])
   expect advice(race) == "Runner bean is taking your sun. Get out from under it."
 }
 
 test "a vine sprints on what it saved while it circled" {
   var race = Race(1), seen = List<Text>()
   for _ in 0..420 {
-    race.advance([Controls { sweep: Sweep { reach: 150 } }, stay, stay, stay])
+    race.advance([Controls { sweep: Sweep { reach: 150 } }, curl_up, curl_up, curl_up])
     label = condition(race, player).label()
     if seen.last() != label { seen.push(label) }
   }
@@ -50,20 +49,12 @@ test "a vine that has arrived is all the way up, and has stopped earning" {
   var race = Race(1)
   while not race.has_arrived(player) and not race.is_over() {
     expect percent_climbed(race, player) < 100
-    race.advance([Controls { sweep: Sweep { reach: 170 } }, stay, stay, stay])
+    race.advance([holding_up, curl_up, curl_up, curl_up])
   }
 
   expect (percent_climbed(race, player), income(race, player), place(race, player)) == (100, 0, 1)
   expect advice(race) == "You're in the sun patch!"
   expect finish(race, :bean) == "0% up" and place(race, :susan) == 4
-}
-
-// Runs a race on to this tick, or to its end, with the player holding ↑.
-fn hold_up_until(edit race: Race, tick: Int, skill: Skill) {
-  while race.tick < tick and not race.is_over() {
-    rivals = Species.all[1..].map(species => rival.controls(race, species, skill))
-    race.advance([Controls { sweep: Sweep { reach: 170 } }] + rivals)
-  }
 }
 
 test "a rival that twines along the top strings to the patch stays ahead of a player further off" {
@@ -74,14 +65,12 @@ test "a rival that twines along the top strings to the patch stays ahead of a pl
   )
 
   var race = Race(wall)
-  hold_up_until(edit race, from_tick, skill)
-  expect not race.has_arrived(nearer)
-  while not race.has_arrived(nearer) and not race.is_over() {
-    expect (place(race, nearer), place(race, player)) == (its_place, its_place + 1)
-    hold_up_until(edit race, race.tick + 1, skill)
-  }
+  race_rivals(edit race, skill, until: now => now.has_arrived(nearer), watch: now => {
+    if now.tick < from_tick { return }
+    expect (place(now, nearer), place(now, player)) == (its_place, its_place + 1)
+  })
 
-  expect finish(race, nearer) == arrival
+  expect race.tick > from_tick and finish(race, nearer) == arrival
 }
 
 type Point = (Int, Int)

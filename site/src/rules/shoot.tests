@@ -1,6 +1,6 @@
 import random
 import ./sweep { has_way_on }
-import ./trellis
+import ./trellis { WallNumber }
 
 // The morning glory's pot is at (140, 1160). Its cane is 52 tall, and a string runs 100 above that.
 const small_trellis = [
@@ -107,13 +107,11 @@ test "letting go doesn't get a shoot across a gap for nothing" {
   expect finish_activity(edit shoot) == 1 and shoot.activity == :circling
 }
 
-type Wall = Int where 1 <= it <= 99
-
 // The controls are set, and then left alone for up to 765 units.
 data Move { controls: Controls, units: u8 }
 
 // Grows a shoot by these moves, and shows `check` how it stood before and after each unit.
-fn wander(wall: Wall, pot: Pot, moves: [Move], check: fn(Shoot, Shoot, [Support])) {
+fn wander(wall: WallNumber, pot: Pot, moves: [Move], check: fn(Shoot, Shoot, [Support])) {
   supports = trellis.build(wall)
   var shoot = Shoot(:glory, pot, supports)
   for move in moves {
@@ -127,14 +125,14 @@ fn wander(wall: Wall, pot: Pot, moves: [Move], check: fn(Shoot, Shoot, [Support]
 }
 
 // The best that a unit can do is 0.5 along a string and 0.48 across it, as the stem coils.
-test "no unit makes more than 0.7 of stem" (wall: Wall, pot: Pot, moves: [Move; 24]) {
+test "no unit makes more than 0.7 of stem" (wall: WallNumber, pot: Pot, moves: [Move; 24]) {
   wander(wall, pot, moves, (before, after, _) => {
     expect before.stem_end.distance_to(after.stem_end) <= 0.7
   })
 }
 
 // A circling tip goes 3.2, and then settles on anything that's within 3 of it.
-test "no unit moves a tip further than its stride" (wall: Wall, pot: Pot, moves: [Move; 24]) {
+test "no unit moves a tip further than its stride" (wall: WallNumber, pot: Pot, moves: [Move; 24]) {
   wander(wall, pot, moves, (before, after, supports) => {
     stride = match before.activity {
       :circling => if after.activity == :circling { 3.2 } else { 6.2 }
@@ -148,7 +146,7 @@ test "no unit moves a tip further than its stride" (wall: Wall, pot: Pot, moves:
 
 // This looks at every support on the wall, where the game only looks at those that are near.
 test "a tip catches whatever it touches, and nothing else" (
-  wall: Wall,
+  wall: WallNumber,
   pot: Pot,
   moves: [Move; 24],
 ) {
@@ -202,7 +200,7 @@ fn has_way_on_within_a_lap(take shoot: Shoot, supports: [Support]) -> Bool {
 }
 
 test "however a vine has been steered, it has a way on after letting go" (
-  wall: Wall,
+  wall: WallNumber,
   pot: Pot,
   moves: [Move; 24],
 ) {
@@ -223,9 +221,8 @@ test "however a vine has been steered, it has a way on after letting go" (
 }
 
 // Lets go, and then circles with this sweep. It gives up after going round so many times.
-fn try_sweep(take shoot: Shoot, sweep: Sweep, supports: [Support], turns: Int) -> Forecast? {
-  shoot.steer(Controls { sweep, lets_go: true })
-  while shoot.activity != :circling { shoot.grow_one_unit(supports, 0) }
+fn try_sweep(before: Shoot, sweep: Sweep, supports: [Support], turns: Int) -> Forecast? {
+  var shoot = after_letting_go(before, sweep, supports)
   center = sweep.circle(shoot.hold.at).center
   var units = 0, degrees = 0.0
   while degrees < 360.0 * F64(turns) {
@@ -247,7 +244,7 @@ fn expect_true_forecast(shoot: Shoot, sweep: Sweep, supports: [Support]) {
 }
 
 test "a tip catches just what was forecast, wherever it is" (
-  wall: Wall,
+  wall: WallNumber,
   pot: Pot,
   moves: [(Move, Sweep); 24],
 ) {

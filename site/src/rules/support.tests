@@ -29,3 +29,7 @@ test "a vine climbs a slope whichever way it leans" {
   top = Vector { x: 300.0, y: 450.0 }
   expect Support { kind: :string, foot: left, top }.end_for(each(-90, 90)) == top
 }
+
+pub fn upright_cane(x: F64, foot: F64, top: F64) -> Support {
+  Support { kind: :cane, foot: Vector { x, y: foot }, top: Vector { x, y: top } }
+}

@@ -1,12 +1,9 @@
 import ./courtyard
+import ./support { upright_cane }
 import ./trellis
 import ./vine { sprint_pace }
 
 const anchor = Hold { support: 0, at: Vector { x: 500.0, y: 500.0 } }
-
-fn upright_cane(x: F64, foot: F64, top: F64) -> Support {
-  Support { kind: :cane, foot: Vector { x, y: foot }, top: Vector { x, y: top } }
-}
 
 // The vine is on the first cane. The others are 140 above it, 100 to its left and 180 to its right.
 const canes = [
