@@ -1,9 +1,9 @@
 import random
-import ./driving { curl_up, race_rivals }
+import ./driving { curl_up }
 import ./headway
 import ./ledger { light_per_unit }
 import ./referee { Referee }
-import ./sweep { Sweep, has_way_on }
+import ./sweep { Sweep }
 import ./vector { Vector }
 
 const reach_up = Controls { sweep: Sweep { reach: 150 } }
@@ -43,20 +43,6 @@ test "a seedling's first tick of light buys its first unit" {
     expect light_per_unit <= vine.ledger.light < 2 * light_per_unit
     expect vine.shoot.tip.distance_to(courtyard.rim(race.pot(vine.species()))).is_near(0.26, 0.001)
   }
-}
-
-test "letting go as the race starts leaves a way up, on the walls where that's furthest off" {
-  (wall, pot, moment) = (each(12, 36, 59), each(Pot.second, Pot.third), each(0..10))
-  var race = Race(wall, players_pot: pot)
-  race_rivals(
-    edit race,
-    :gentle,
-    steer: now => Controls { lets_go: now.tick == moment },
-    until: now => now.vine(:glory).shoot.activity == :circling,
-  )
-
-  shoot = race.vine(:glory).shoot
-  expect race.tick <= 20 and has_way_on(shoot.hold, shoot.tip, race.trellis)
 }
 
 test "a vine that heads for the patch wins, and then rests until sunset" {

@@ -1,5 +1,4 @@
 import random
-import ./sweep { has_way_on }
 import ./trellis { WallNumber }
 
 // The morning glory's pot is at (140, 1160). Its cane is 52 tall, and a string runs 100 above that.
@@ -74,21 +73,6 @@ test "letting go starts a sweep from partway up" {
   expect shoot.activity == :circling and shoot.hold.at.y.is_near(1134.0, 0.001)
 }
 
-test "a seedling lets go at the rim if it has a way up from there, and otherwise 5 above it" {
-  (wall, pot) = (each(1..=99), Pot.all[each(0..4)])
-  supports = trellis.build(wall)
-  var shoot = Shoot(:glory, pot, supports)
-
-  // Letting go over and over doesn't hold it back.
-  while shoot.activity != :circling {
-    shoot.steer(Controls { lets_go: true })
-    shoot.grow_one_unit(supports, 0)
-  }
-
-  is_out_of_reach = wall is 12 | 36 | 59 and pot is :second | :third
-  expect shoot.hold.at.y == if is_out_of_reach { 1155.0 } else { 1160.0 }
-}
-
 test "letting go in the middle of a coil makes no stem" {
   var shoot = Shoot(:glory, :left, small_trellis)
   for _ in 0..20 { shoot.grow_one_unit(small_trellis, 0) }
@@ -108,7 +92,7 @@ test "letting go doesn't get a shoot across a gap for nothing" {
 }
 
 // The controls are set, and then left alone for up to 765 units.
-data Move { controls: Controls, units: u8 }
+pub data Move { controls: Controls, units: u8 }
 
 // Grows a shoot by these moves, and shows `check` how it stood before and after each unit.
 fn wander(wall: WallNumber, pot: Pot, moves: [Move], check: fn(Shoot, Shoot, [Support])) {
@@ -166,58 +150,10 @@ test "a tip catches whatever it touches, and nothing else" (
   })
 }
 
-fn after_letting_go(take shoot: Shoot, sweep: Sweep, supports: [Support]) -> Shoot {
+pub fn after_letting_go(take shoot: Shoot, sweep: Sweep, supports: [Support]) -> Shoot {
   shoot.steer(Controls { sweep, lets_go: true })
   while shoot.activity != :circling { shoot.grow_one_unit(supports, 0) }
   shoot
-}
-
-test "a seedling has a way up after letting go at any unit of its cane, from any pot of any wall" {
-  set_time_limit(5m)
-  (supports, pot) = (trellis.build(each(1..=99)), Pot.all[each(0..4)])
-  var climbing = Shoot(:glory, pot, supports)
-  while climbing.activity == :twining {
-    // A player doesn't find the way at once, and the tip goes round in the meantime.
-    var shoot = after_letting_go(climbing, Sweep {}, supports)
-    for units in [1, 4, 15, 40] {
-      expect shoot.activity != :circling or has_way_on(shoot.hold, shoot.tip, supports)
-      for _ in 0..units { shoot.grow_one_unit(supports, 0) }
-    }
-
-    climbing.grow_one_unit(supports, 0)
-  }
-}
-
-// A tip may have been steered behind a lower support, which any sweep from there would meet first.
-// Then it has to catch something or come round again, and the longest lap is under 120 units.
-fn has_way_on_within_a_lap(take shoot: Shoot, supports: [Support]) -> Bool {
-  for _ in 0..120 {
-    if shoot.activity != :circling or has_way_on(shoot.hold, shoot.tip, supports) { return true }
-    shoot.grow_one_unit(supports, 0)
-  }
-
-  false
-}
-
-test "however a vine has been steered, it has a way on after letting go" (
-  wall: WallNumber,
-  pot: Pot,
-  moves: [Move; 24],
-) {
-  set_time_limit(120s)
-  supports = trellis.build(wall)
-  var shoot = Shoot(:glory, pot, supports)
-  for move in moves {
-    var stopped = after_letting_go(shoot, move.controls.sweep, supports)
-    expect has_way_on(stopped.hold, stopped.hold.at, supports)
-    for units in [1, 4, 15, 40] {
-      for _ in 0..units { stopped.grow_one_unit(supports, 0) }
-      expect has_way_on_within_a_lap(stopped, supports)
-    }
-
-    shoot.steer(move.controls)
-    for _ in 0..=3 * Int(move.units) { shoot.grow_one_unit(supports, 0) }
-  }
 }
 
 // Lets go, and then circles with this sweep. It gives up after going round so many times.

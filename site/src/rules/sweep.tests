@@ -1,6 +1,4 @@
-import ./courtyard
 import ./support { upright_cane }
-import ./trellis
 import ./vine { sprint_pace }
 
 const anchor = Hold { support: 0, at: Vector { x: 500.0, y: 500.0 } }
@@ -65,56 +63,5 @@ test "a tip can't catch anything in the tick when it begins to circle" (sweep: S
   for _ in 1..sprint_pace {
     tip = sweep.circle(anchor.at).carry(tip)
     expect touched(tip, anchor, [1], [canes[0], upright_cane(tip.x, 600.0, 400.0)]) is none
-  }
-}
-
-test "no support below the top string is a dead end" {
-  supports = trellis.build(each(1..=99))
-  for index, support in supports {
-    if support.top.y == courtyard.patch_level { continue }
-    for end in [support.end_for(-1), support.end_for(1)] {
-      expect supports.any(other => {
-        sweep = Sweep.reaching(other.nearest_point(end) - end)
-        found = sweep.forecast(Hold { support: index, at: end }, end, supports)
-        found is some(next) and next.end.y < end.y
-      })
-    }
-  }
-}
-
-// These are the sweeps that the arrow keys can make. The widest come first, as they catch most.
-const keyed_sweeps = List.filled_by(61 * 121, index => {
-  Sweep.nearest(170 - 2 * (index / 121), 2 * (index % 121) - 120)
-})
-
-// Whether some sweep leads higher, or to another of the top strings, which lead through the patch.
-pub fn has_way_on(hold: Hold, tip: Vector, supports: [Support]) -> Bool {
-  aimed = supports
-    .filter(other => other.top.y < hold.at.y or other.top.y == courtyard.patch_level)
-    .map(other => other.nearest_point(hold.at) - hold.at)
-    .filter(offset => offset.length() <= 173.0)
-    .map(offset => Sweep.nearest(170, Sweep.reaching(offset).lean / 2 * 2))
-
-  aimed.any(sweep => leads_on(sweep, hold, tip, supports))
-    or keyed_sweeps.any(sweep => leads_on(sweep, hold, tip, supports))
-}
-
-fn leads_on(sweep: Sweep, hold: Hold, tip: Vector, supports: [Support]) -> Bool {
-  sweep.forecast(hold, tip, supports) is some(next)
-    and (next.end.y < hold.at.y or next.end.y == courtyard.patch_level)
-}
-
-test "wherever a vine stops or lets go, it has a way on to the patch" {
-  set_time_limit(5m)
-  supports = trellis.build(each(1..=99))
-  for index, support in supports {
-    for step in 0..=100 {
-      at = support.foot + (support.top - support.foot) * (F64(step) / 100.0)
-
-      // No sweep gets down to the foot of a pot's cane. shoot.tests has the seedlings that start
-      // there.
-      if 1 <= index <= 3 and at.y > 1158.0 { continue }
-      expect has_way_on(Hold { support: index, at }, at, supports)
-    }
   }
 }
