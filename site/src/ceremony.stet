@@ -1,6 +1,7 @@
 // Names a season's champions, and showers the wall with their petals.
 import icons { Icon }
 import ./rules/season { Season }
+import ./words
 
 const petal_count = 36
 
@@ -13,7 +14,7 @@ pub view Ceremony(season: Season) {
         <span class={champion.name}><Icon name={icons.trophy}/></span>
       }
     </div>
-    <h1 tabindex="-1" autofocus>{season.proclamation()}</h1>
+    <h1 tabindex="-1" autofocus>{words.proclamation(season)}</h1>
     <p>"{season.total(@champions[0])} points in a {season.skill.name} season"</p>
   </div>
 }

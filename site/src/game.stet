@@ -175,7 +175,7 @@ fn advance() {
 }
 
 fn arrive() {
-  is_won = report.place(@race, player) == 1
+  is_won = @race.place(player) == 1
   sound.play_arrival(is_won)
   if @season is not none { return }
   saved.remember_finish(Record {

@@ -2,12 +2,14 @@
 import icons { Icon }
 import widgets/dialog { Dialog }
 import ./game
+import ./rules/condition { condition_of }
 import ./rules/report
 import ./rules/species { Species, player }
 import ./sound { SoundSwitch }
 import ./stage
 import ./steering
 import ./welcome { HowToPlay }
+import ./words
 
 // The gauge is full at this many units a second.
 const ample_income = 300
@@ -36,15 +38,15 @@ pub view Racing() {
 }
 
 view Standing(species: Species) {
-  live condition = report.condition(game.race, species)
+  live condition = condition_of(game.race, species)
   live climbed = report.percent_climbed(game.race, species)
 
   <li class={species.name} class.shaded={@condition is :shaded(_)}>
-    <b>{report.name(species)}</b>
-    <span>{@condition.label()}</span>
+    <b>{words.name(species)}</b>
+    <span>{words.status(@condition)}</span>
     <progress aria-label="{species.label}'s height" max="100" value={@climbed}></progress>
     if game.season is not none {
-      <small>"Shading {report.whole_seconds(game.film.ticks_shading(species))} s"</small>
+      <small>"Shading {game.film.seconds_shading(species)} s"</small>
     }
   </li>
 }
@@ -65,7 +67,7 @@ view Growth() {
 }
 
 pub view Advice() {
-  <p class="advice" role="status">{report.advice(game.race)}</p>
+  <p class="advice" role="status">{words.advice(game.race)}</p>
 }
 
 view Paused() {

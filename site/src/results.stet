@@ -3,22 +3,22 @@ import fields
 import extra/data_table { column }
 import ./ceremony { Ceremony }
 import ./game
-import ./rules/report
 import ./rules/species { Species, player }
 import ./saved { BestTime }
 import ./season_results { NotCounted, SeasonActions, SeasonTable }
 import ./time_lapse { TimeLapse }
+import ./words
 
 data Row { place: Int, species: Species, finish: Text, shading: Text, shaded: Text }
 Row is fields.Fields
 
 fn row_for(species: Species) -> Row {
   Row {
-    place: report.place(game.race, species),
+    place: game.race.place(species),
     species,
-    finish: report.finish(game.race, species),
-    shading: "{report.whole_seconds(game.film.ticks_shading(species))} s",
-    shaded: "{report.whole_seconds(game.film.ticks_shaded(species))} s",
+    finish: words.finish(game.race, species),
+    shading: "{game.film.seconds_shading(species)} s",
+    shaded: "{game.film.seconds_shaded(species)} s",
   }
 }
 
@@ -29,7 +29,7 @@ pub view Results() {
   if game.finished_season is some(season) {
     <Ceremony season={season}/>
   } else {
-    <h1 tabindex="-1" autofocus>{report.verdict(game.race)}</h1>
+    <h1 tabindex="-1" autofocus>{words.verdict(game.race)}</h1>
   }
   if game.season is not none and not game.has_counted { <NotCounted/> }
   <p class="summary">
@@ -65,7 +65,7 @@ view Placings() {
   <data_table.Table table={@table} label="Results" cards={false} class="placings">
     view cell(row, field) {
       if field == "species" {
-        <b class={row.species.name}>"{row.place}. {report.name(row.species)}"</b>
+        <b class={row.species.name}>"{row.place}. {words.name(row.species)}"</b>
       } else {
         "{@table.cell_text(row, field)}"
       }

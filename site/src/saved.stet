@@ -4,11 +4,11 @@ import storage
 import ./rules/points { Card }
 import ./rules/pots { Pot }
 import ./rules/records { Record, SeasonRecord }
-import ./rules/report
 import ./rules/rival { Skill }
 import ./rules/scorebook { Scorebook }
 import ./rules/season { Season }
 import ./rules/trellis { WallNumber }
+import ./words
 
 // The wall to race on, and the rivals to race against.
 pub data Contest { wall: WallNumber = 1, skill: Skill = :gentle }
@@ -60,7 +60,7 @@ pub view BestTime(contest: Contest) {
   <p class="record">
     if records.find(@progress.value.records, contest.wall, contest.skill) is some(best) {
       if best.is_won { "★ Won. " }
-      "Your best here against {contest.skill.name} rivals is {report.time(best.ticks)}."
+      "Your best here against {contest.skill.name} rivals is {words.time(best.ticks)}."
     } else {
       "You have no time here against {contest.skill.name} rivals yet."
     }

@@ -4,9 +4,9 @@ import extra/data_table { column }
 import ./game
 import ./rules/points { Score, bonus_points }
 import ./rules/pots { round_count }
-import ./rules/report
 import ./rules/season { Season }
 import ./rules/species { Species }
+import ./words
 
 data Row { place: Int, species: Species, total: Int }
 Row is fields.Fields
@@ -36,7 +36,7 @@ pub view SeasonTable(season: Season) {
             "–"
           }
         } else if field == "species" {
-          <b class={row.species.name}>"{row.place}. {report.name(row.species)}"</b>
+          <b class={row.species.name}>"{row.place}. {words.name(row.species)}"</b>
         } else {
           <strong>"{row.total}"</strong>
         }

@@ -4,12 +4,10 @@ import widgets/dialog
 import widgets/list_keys { Move }
 import ./game
 import ./rules/pots { Pot, round_count }
-import ./rules/report
 import ./rules/season { Season }
 import ./rules/species { player }
 import ./saved { BestSeason }
-
-pub fn race_title(season: Season) -> Text { "Race {season.round() + 1} of {round_count}" }
+import ./words
 
 action ask_to_abandon(id: Text) {
   skip if running
@@ -37,7 +35,9 @@ pub view SeasonOffer() {
   <section class="season-offer" aria-label="Season" tabindex="-1">
     if saved.unfinished_season is some(season) {
       points = season.total(player).with_noun("point", "points")
-      <p>"{season.skill.label} rivals. {race_title(season)} is next, and you have {points}."</p>
+      <p>
+        "{season.skill.label} rivals. {words.race_title(season)} is next, and you have {points}."
+      </p>
       <div class="actions">
         <button on.click={game.continue_season(season.id)}>"Continue season"</button>
         <button on.click={ask_to_abandon(season.id)}>"Abandon season"</button>
@@ -55,7 +55,7 @@ pub view NotStarted(reason: Str) {
 }
 
 pub view LineUp(season: Season) {
-  <h1>{race_title(season)}</h1>
+  <h1>{words.race_title(season)}</h1>
   <NotStarted reason="Another tab has already scored that race."/>
   <p class="lead" aria-live="polite">
     "Wall {season.wall()}, against {season.skill.name} rivals. You start from the "
@@ -80,7 +80,7 @@ view PotChoice(season: Season) {
         species = @line_up[Int(pot)]
         <button
           class="plain {species.name}"
-          aria-label="The {pot.label} pot: {report.name(species)}"
+          aria-label="The {pot.label} pot: {words.name(species)}"
           aria-pressed={species == player}
           disabled={not season.can_choose(pot)}
           on.click={game.choose_pot(pot)}
@@ -90,7 +90,7 @@ view PotChoice(season: Season) {
           } else {
             <small><Icon name={icons.lock}/>"Used"</small>
           }
-          <b>{report.name(species)}</b>
+          <b>{words.name(species)}</b>
         </button>
       }
     </div>

@@ -4,7 +4,7 @@ import icons { Icon }
 import ./game
 import ./rules/courtyard { ticks_per_second }
 import ./rules/film { ticks_per_frame }
-import ./rules/report
+import ./words
 
 const speed = 7.0
 const frames_per_second = speed * F64(ticks_per_second) / F64(ticks_per_frame)
@@ -68,7 +68,7 @@ pub view TimeLapse() {
         value={@frame}
         on.input={seek(value)}
       />
-      <p role="timer">{report.time(game.film.tick_of(@frame))}</p>
+      <p role="timer">{words.time(game.film.tick_of(@frame))}</p>
     </div>
   </section>
 }

@@ -1,15 +1,16 @@
 // A record of a race, from which any moment of it can be shown again. Stems and leaves are only
 // ever added to, so a frame just says how much of each there was.
+import ./condition { Condition, condition_of }
+import ./courtyard { ticks_per_second }
 import ./daylight { Daylight, Sun }
 import ./plant { Plant }
 import ./race { Race }
-import ./report
 import ./scene { Figure, Pose, Scene }
 import ./species { Species }
 
 pub const ticks_per_frame = 4
 
-data Mark { pose: Pose, nodes: Int, leaves: Int, condition: report.Condition }
+data Mark { pose: Pose, nodes: Int, leaves: Int, condition: Condition }
 data Frame { tick: Int, marks: List<Mark> }
 
 pub type Film { frames: List<Frame> }
@@ -22,7 +23,7 @@ fn Frame.new(race: Race) -> Frame {
       pose: Pose(vine, race),
       nodes: vine.shoot.plant.stem.size,
       leaves: vine.shoot.plant.leaves.size,
-      condition: report.condition(race, vine.species()),
+      condition: condition_of(race, vine.species()),
     }
   })
 
@@ -69,3 +70,14 @@ fn Frame.is_shading(self, species: Species) -> Bool {
 pub fn Film.ticks_shaded(self, species: Species) -> Int {
   ticks_per_frame * @frames.count(frame => frame.marks[Int(species)].condition is :shaded(_))
 }
+
+// The page shows these whole seconds, and the bonus for Shading goes by the same ones.
+pub fn Film.seconds_shading(self, species: Species) -> Int {
+  to_nearest_second(@ticks_shading(species))
+}
+
+pub fn Film.seconds_shaded(self, species: Species) -> Int {
+  to_nearest_second(@ticks_shaded(species))
+}
+
+fn to_nearest_second(ticks: Int) -> Int { (ticks + ticks_per_second / 2) / ticks_per_second }

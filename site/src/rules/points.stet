@@ -2,7 +2,6 @@
 import json { Json }
 import ./film { Film }
 import ./race { Race }
-import ./report
 import ./species { Species }
 
 pub const bonus_points = 2
@@ -34,9 +33,9 @@ data Outcome { place: Place, has_arrived: Bool, seconds_shading: Int }
 // `film` is of this race, which has ended.
 pub fn card_for(race: Race, film: Film) -> Card {
   award(Species.all.map(species => Outcome {
-    place: report.place(race, species),
+    place: race.place(species),
     has_arrived: race.has_arrived(species),
-    seconds_shading: report.whole_seconds(film.ticks_shading(species)),
+    seconds_shading: film.seconds_shading(species),
   }))
 }
 

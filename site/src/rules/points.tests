@@ -2,8 +2,8 @@ import ./courtyard
 import ./driving { filmed_race }
 import ./film { film_of_shading }
 import ./pots { Pot }
-import ./report { race_with_ends }
 import ./rival { Skill }
+import ./standings { race_with_ends }
 
 // You and the bindweed arrive in the same tick, and the bean is next. Black-eyed Susan doesn't
 // arrive. The ticks of Shading are in the order of the species.

@@ -164,11 +164,11 @@ pub fn Race.advance(edit self, controls: [Controls]) {
 }
 
 // The top strings are 60 down, and a vine that's up to 5 below them is at the top too.
-pub spec fn Race.is_racing_at_top(self, species: Species) -> Bool {
+spec fn Race.is_racing_at_top(self, species: Species) -> Bool {
   not @has_arrived(species) and @vine(species).shoot.stem_end.y <= 65.0
 }
 
-pub spec fn Race.distance_left(self, species: Species) -> F64 {
+spec fn Race.distance_left(self, species: Species) -> F64 {
   @vine(species).shoot.stem_end.distance_to(courtyard.patch(@tick))
 }
 
@@ -199,4 +199,20 @@ pub fn Race.standings(self) -> List<Species> {
     distance = end.distance_to(courtyard.patch(@tick))
     (arrival, level.ordered_bits(), distance.ordered_bits(), Int(@pot(species)))
   })
+}
+
+// Vines that arrive in the same tick share a place.
+pub fn Race.place(self, species: Species) -> Int {
+  if @arrivals.get(species) is some(tick) { return 1 + @arrivals.count((_, other) => other < tick) }
+
+  1 + (@standings().find(species) else panic("every vine has a standing"))
+}
+
+// No vine at the top loses a place to one that has further to go.
+pub proof fn nearer_is_placed_first(race: Race, nearer: Species, further: Species) {
+  claim if race.is_racing_at_top(nearer)
+      and race.is_racing_at_top(further)
+      and race.distance_left(nearer) < race.distance_left(further) {
+    race.place(nearer) < race.place(further)
+  }
 }

@@ -3,9 +3,8 @@ import json { Json }
 import ./points { Card }
 import ./pots { Pot, PotOrder, Round, pot_of, round_count }
 import ./race { Race }
-import ./report
 import ./rival { Skill }
-import ./species { Species, player }
+import ./species { Species }
 import ./trellis { WallNumber, wall_after }
 
 // Only the cards and the pots are kept. The totals and the next race are worked out from those.
@@ -124,15 +123,4 @@ pub fn Season.champions(self) -> List<Species> {
   }
 
   Species.all.filter(species => @is_over() and @place(species) == 1)
-}
-
-pub fn Season.proclamation(self) -> Text {
-  require @is_over()
-
-  champions = @champions()
-  if champions == [player] { return "You're the champion!" }
-  names = champions.map(species => report.name(species))
-  last = names.size - 1
-  if last == 0 { return "{names[0]} is the champion" }
-  "{names[..last].join(", ")} and {names[last]} are joint champions!"
 }

@@ -83,15 +83,6 @@ test "all four can be champions" {
   expect season_of(cards).champions() == [:glory, :bean, :bindweed, :susan]
 }
 
-fn proclaim(places: [Int]) -> Text { season_of([card_of(places); 4]).proclamation() }
-
-test proclaim {
-  [1, 2, 3, 4] => "You're the champion!"
-  [2, 3, 4, 1] => "Black-eyed Susan is the champion"
-  [1, 3, 1, 4] => "You and Bindweed are joint champions!"
-  [4, 1, 1, 1] => "Runner bean, Bindweed and Black-eyed Susan are joint champions!"
-}
-
 test "the table is that of a tally that's kept race by race" (races: [[(Place, Bool); 4]; 4]) {
   // A point is worth ten first places, so that one number orders the vines.
   var season = Season("a", 1, :gentle), tally = [0; 4]

@@ -1,79 +1,32 @@
-import ./driving { curl_up, holding_up, race_rivals }
+// The standings and the places that race.stet gives, in real races and in staged ones.
+import ./courtyard
+import ./driving { race_rivals }
 import ./pots { Pot }
-import ./race { staged }
+import ./race { Race, staged }
 import ./rival { Skill }
-import ./shoot { Controls }
-import ./sweep { Sweep }
+import ./species { Species, player }
 import ./trellis
 import ./vector { Vector }
 import ./vine { vine_ending_at }
 
-const wait_on_cane = Controls { ..curl_up, lets_go: false }
-
-// One vine leans out over its neighbor, while the rest wait at the tops of their canes.
-fn race_over_neighbor(climber: Species, neighbor: Species, lean: Int) -> Race {
-  var race = Race(1)
-  climb = Controls { sweep: Sweep.nearest(170, lean) }
-  while condition(race, neighbor) is not :shaded(_) and not race.is_over() {
-    race.advance(Species.all.map(species => if species == climber { climb } else { wait_on_cane }))
-  }
-
-  race
-}
-
-test "a detour over a rival starves it, and the player is told" {
-  race = race_over_neighbor(:glory, :bean, 50)
-  expect condition(race, :bean).label() == "in your shade"
-  expect advice(race) == "Runner bean is starving in your shade!"
-  expect income(race, :bean) * 4 < income(race, :susan) * 3
-}
-
-test "the player is told who is shading them" {
-  var race = race_over_neighbor(:bean, :glory, -50)
-  race.advance([holding_up; 4])
-  expect advice(race) == "Runner bean is taking your sun. Get out from under it."
-}
-
-test "a vine sprints on what it saved while it circled" {
-  var race = Race(1), seen = List<Text>()
-  for _ in 0..420 {
-    race.advance([Controls { sweep: Sweep { reach: 150 } }, curl_up, curl_up, curl_up])
-    label = condition(race, player).label()
-    if seen.last() != label { seen.push(label) }
-  }
-
-  expect seen == ["climbing", "circling", "sprinting", "climbing"]
-}
-
-test "a vine that has arrived is all the way up, and has stopped earning" {
-  var race = Race(1)
-  while not race.has_arrived(player) and not race.is_over() {
-    expect percent_climbed(race, player) < 100
-    race.advance([holding_up, curl_up, curl_up, curl_up])
-  }
-
-  expect (percent_climbed(race, player), income(race, player), place(race, player)) == (100, 0, 1)
-  expect advice(race) == "You're in the sun patch!"
-  expect finish(race, :bean) == "0% up" and place(race, :susan) == 4
-}
-
 test "a rival that twines along the top strings to the patch stays ahead of a player further off" {
   set_time_limit(120s)
   (wall, skill, from_tick, nearer, its_place, arrival) = each(
-    (8, Skill.keen, 3810, Species.bindweed, 2, "66.0 s"),
-    (66, Skill.ruthless, 3750, Species.susan, 3, "65.4 s"),
+    (8, Skill.keen, 3810, Species.bindweed, 2, "66.0"),
+    (66, Skill.ruthless, 3750, Species.susan, 3, "65.4"),
   )
 
   var race = Race(wall)
   race_rivals(edit race, skill, until: now => now.has_arrived(nearer), watch: now => {
     if now.tick < from_tick { return }
-    expect (place(now, nearer), place(now, player)) == (its_place, its_place + 1)
+    expect (now.place(nearer), now.place(player)) == (its_place, its_place + 1)
   })
 
-  expect race.tick > from_tick and finish(race, nearer) == arrival
+  expect race.tick > from_tick and race.has_arrived(nearer)
+  expect courtyard.seconds(race.tick).to_fixed(1) == arrival
 }
 
-type Point = (Int, Int)
+pub type Point = (Int, Int)
 
 // A race in which the stems end at these points, in the order of the species.
 pub fn race_with_ends(
@@ -91,13 +44,13 @@ pub fn race_with_ends(
 }
 
 // The other two vines are still in their pots.
-fn at_sunset(yours: Point, bindweeds: Point) -> Race {
+pub fn at_sunset(yours: Point, bindweeds: Point) -> Race {
   race_with_ends([yours, (380, 1160), bindweeds, (860, 1160)], courtyard.sunset)
 }
 
 fn places_at_sunset(yours: Point, bindweeds: Point) -> (Int, Int) {
   race = at_sunset(yours, bindweeds)
-  (place(race, player), place(race, :bindweed))
+  (race.place(player), race.place(:bindweed))
 }
 
 // The middle of the patch is at (370, 60).
@@ -116,7 +69,7 @@ test places_at_sunset {
 fn tied_places(players_pot: Pot) -> (Int, Int) {
   ends = [(560, 64), (380, 900), (620, 800), (180, 56)]
   race = race_with_ends(ends, courtyard.sunset, players_pot: players_pot)
-  (place(race, player), place(race, :susan))
+  (race.place(player), race.place(:susan))
 }
 
 test tied_places {
@@ -124,11 +77,6 @@ test tied_places {
   :second => (2, 1)
   :third  => (2, 1)
   :right  => (2, 1)
-}
-
-test "vines at the top are 99% up, however near the patch they are" {
-  race = at_sunset((880, 56), (560, 64))
-  expect finish(race, player) == "99% up" and finish(race, :bindweed) == "99% up"
 }
 
 type Second = Int where 2 <= it <= 80
@@ -181,7 +129,7 @@ fn expect_model_order(runners: [Runner], second: Int, players_pot: Pot) {
     }
 
     expect race.standings()[listed_before] == Species.all[index]
-    expect place(race, Species.all[index]) == 1 + placed_before
+    expect race.place(Species.all[index]) == 1 + placed_before
   }
 }
 
@@ -198,6 +146,3 @@ test "the standings and places are those of a plain model, wherever the vines ar
     )
   }
 }
-
-expect time(2535) == "42.3 s"
-expect Condition.shaded(:bean).label() == "shaded"
