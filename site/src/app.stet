@@ -3,13 +3,13 @@ import browser
 import widgets/dialog
 import widgets/list_keys { Move }
 import widgets/shortcuts { Command }
+import ./before_race { BeforeRace }
 import ./ceremony { Petals }
 import ./fingers
 import ./game
 import ./racing { Advice, Racing }
 import ./results { Results }
 import ./saved
-import ./seasons { LineUp }
 import ./stage { Stage }
 import ./steering
 import ./welcome { Welcome }
@@ -46,7 +46,7 @@ view Page() {
   fn press_key(event: KeyEvent) {
     if game.phase == :ready and @listener.press(event, pot_commands) is some(move) {
       // An arrow that's held down mustn't spin through the pots.
-      if not event.repeat { seasons.move_choice(move) }
+      if not event.repeat { before_race.move_choice(move) }
     }
 
     if game.phase != :racing { return }
@@ -75,7 +75,7 @@ view Page() {
     <aside class="panel" key={@screen}>
       match game.phase {
         :welcome => <Welcome/>
-        :ready => if game.season is some(season) { <LineUp season={season}/> }
+        :ready => if game.season is some(season) { <BeforeRace season={season}/> }
         :racing | :paused => <Racing/>
         :finished => <Results/>
       }

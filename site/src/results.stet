@@ -1,10 +1,10 @@
 // The panel after a race.
 import fields
 import extra/data_table { column }
+import ./bests { BestTime }
 import ./ceremony { Ceremony }
 import ./game
 import ./rules/species { Species, player }
-import ./saved { BestTime }
 import ./season_results { NotCounted, SeasonActions, SeasonTable }
 import ./time_lapse { TimeLapse }
 import ./words

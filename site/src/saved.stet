@@ -8,7 +8,6 @@ import ./rules/rival { Skill }
 import ./rules/scorebook { Scorebook }
 import ./rules/season { Season }
 import ./rules/trellis { WallNumber }
-import ./words
 
 // The wall to race on, and the rivals to race against.
 pub data Contest { wall: WallNumber = 1, skill: Skill = :gentle }
@@ -25,6 +24,12 @@ live season_records = storage.slot("season-records", Map<Skill, SeasonRecord>())
 
 pub live last_contest = @progress.value.contest
 pub live unfinished_season = @scorebook.value.season
+
+pub fn best_time(contest: Contest) -> Record? {
+  records.find(@progress.value.records, contest.wall, contest.skill)
+}
+
+pub fn best_season(skill: Skill) -> SeasonRecord? { @season_records.value.get(skill) }
 
 pub fn remember_contest(contest: Contest) { @progress.change(it => it.contest = contest) }
 
@@ -45,24 +50,4 @@ pub fn score_race(raced: Season, players_pot: Pot, card: Card) -> Season? {
   }
 
   scored
-}
-
-pub view BestSeason(skill: Skill) {
-  if @season_records.value.get(skill) is some(best) {
-    <p class="record">
-      if best.is_won { "★ Champion. " }
-      "Your best season against {skill.name} rivals is {best.total} points."
-    </p>
-  }
-}
-
-pub view BestTime(contest: Contest) {
-  <p class="record">
-    if records.find(@progress.value.records, contest.wall, contest.skill) is some(best) {
-      if best.is_won { "★ Won. " }
-      "Your best here against {contest.skill.name} rivals is {words.time(best.ticks)}."
-    } else {
-      "You have no time here against {contest.skill.name} rivals yet."
-    }
-  </p>
 }

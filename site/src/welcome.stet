@@ -1,10 +1,11 @@
 // The panel on the first screen.
 import icons { Icon }
 import widgets/shortcuts { KeyCaps }
+import ./before_race { NotStarted }
+import ./bests { BestTime }
 import ./game
 import ./rules/rival { Skill }
-import ./saved { BestTime }
-import ./seasons { NotStarted, SeasonOffer }
+import ./season_offer { SeasonOffer }
 
 pub view Welcome() {
   <h1>"Race for the Sun Patch"</h1>

@@ -1,27 +1,11 @@
-// A season's part of the first screen, and the panel before each of its races.
+// The panel before each race of a season, where the player chooses a pot.
 import icons { Icon }
-import widgets/dialog
 import widgets/list_keys { Move }
 import ./game
 import ./rules/pots { Pot, round_count }
 import ./rules/season { Season }
 import ./rules/species { player }
-import ./saved { BestSeason }
 import ./words
-
-action ask_to_abandon(id: Text) {
-  skip if running
-
-  is_sure = await dialog.confirm(
-    "Abandon this season?",
-    detail: "Its points will be lost. Your records will stay.",
-    accept: "Abandon it",
-    decline: "Keep it",
-    is_destructive: true,
-  )
-
-  if is_sure { saved.abandon_season(id) }
-}
 
 // This passes over the pots that the player has had, and goes round at the ends.
 pub fn move_choice(move: Move) {
@@ -31,30 +15,11 @@ pub fn move_choice(move: Move) {
   game.choose_pot(Pot.all[to else from])
 }
 
-pub view SeasonOffer() {
-  <section class="season-offer" aria-label="Season" tabindex="-1">
-    if saved.unfinished_season is some(season) {
-      points = season.total(player).with_noun("point", "points")
-      <p>
-        "{season.skill.label} rivals. {words.race_title(season)} is next, and you have {points}."
-      </p>
-      <div class="actions">
-        <button on.click={game.continue_season(season.id)}>"Continue season"</button>
-        <button on.click={ask_to_abandon(season.id)}>"Abandon season"</button>
-      </div>
-    } else {
-      <p>"Four walls from this one, a turn in every pot, and points for shade."</p>
-      <div class="actions"><button on.click={game.start_season()}>"Start a season"</button></div>
-    }
-    <BestSeason skill={game.contest.skill}/>
-  </section>
-}
-
 pub view NotStarted(reason: Str) {
   if game.was_turned_back { <p class="not-started" role="alert">{reason}</p> }
 }
 
-pub view LineUp(season: Season) {
+pub view BeforeRace(season: Season) {
   <h1>{words.race_title(season)}</h1>
   <NotStarted reason="Another tab has already scored that race."/>
   <p class="lead" aria-live="polite">
