@@ -87,7 +87,7 @@ progress::-moz-progress-bar { background: var(--flower, var(--sun)) }
 .growth dd { margin: 0; font-size: 1.15rem; font-variant-numeric: tabular-nums }
 
 .panel h1:focus, .season-offer:focus { outline: none }
-.phase-finished h1 { font-size: 2rem }
+:is(.single-results, .season-results) h1 { font-size: 2rem }
 
 .placings { --border: #ffffff1c; margin: 0; padding: 0 }
 .placings :is(table, thead, tr, th, td) { background: none }
@@ -96,7 +96,7 @@ progress::-moz-progress-bar { background: var(--flower, var(--sun)) }
 /* Where room is short a name takes two lines, so that no figure is pushed out of view. */
 .placings b { color: var(--flower); white-space: normal }
 
-.in-season .placings :is(th, td) { height: auto; padding-block: 4px }
+.season-results .placings :is(th, td) { height: auto; padding-block: 4px }
 .season-table { display: grid; gap: 4px }
 .season-table .record { text-align: end }
 .bonus { font-weight: 700; color: var(--sun) }
@@ -162,11 +162,11 @@ progress::-moz-progress-bar { background: var(--flower, var(--sun)) }
 @media (width < 820px) and (orientation: portrait), (width < 560px) {
   .game { grid-template: minmax(0, 1fr) auto / minmax(0, 1fr) }
   .panel { max-height: 48dvh; gap: 10px; padding: 12px 14px }
-  :is(.phase-welcome, .phase-finished.in-season) .panel { max-height: 64dvh }
-  .phase-ready .panel { max-height: clamp(48dvh, 340px, 70dvh) }
+  :is(.welcome, .season-results) .panel { max-height: 64dvh }
+  .before-race .panel { max-height: clamp(48dvh, 340px, 70dvh) }
   .panel h1 { font-size: 1.7rem }
   .placings :is(th, td) { height: auto; padding-block: 3px }
-  .phase-finished .summary { order: 1 }
+  :is(.single-results, .season-results) .summary { order: 1 }
 }
 
 /* The tables keep every column in view on the narrowest phones, and the pots their names. */
@@ -186,9 +186,9 @@ progress::-moz-progress-bar { background: var(--flower, var(--sun)) }
   .actions button { padding-inline: 8px }
 
   /* The heading, the pots and the button that starts the race are in view together. */
-  .phase-ready .panel { gap: 8px; padding-block: 10px }
-  .phase-ready .panel h1 { font-size: 1.4rem }
-  .phase-ready .lead { font-size: 0.95rem; line-height: 1.3 }
+  .before-race .panel { gap: 8px; padding-block: 10px }
+  .before-race .panel h1 { font-size: 1.4rem }
+  .before-race .lead { font-size: 0.95rem; line-height: 1.3 }
   .pot-choice .record { font-size: 0.78rem }
   .not-started { padding: 4px 8px; font-size: 0.85rem; line-height: 1.3 }
 

@@ -41,15 +41,15 @@ view Page() {
   var listener = shortcuts.Listener()
 
   // Each screen gets a new panel, so that it doesn't open as far down as the last was scrolled.
-  live screen = (if game.phase == :paused { :racing } else { game.phase }, game.season?.round())
+  live panel_key = (game.screen.panel(), game.season?.round())
 
   fn press_key(event: KeyEvent) {
-    if game.phase == :ready and @listener.press(event, pot_commands) is some(move) {
+    if game.screen is :ready(season, _) and @listener.press(event, pot_commands) is some(move) {
       // An arrow that's held down mustn't spin through the pots.
-      if not event.repeat { before_race.move_choice(move) }
+      if not event.repeat { before_race.move_choice(season, move) }
     }
 
-    if game.phase != :racing { return }
+    if game.screen is not :racing(_) { return }
     match @listener.press(event, commands) {
       // A Space that's held down mustn't drop each support as it's caught.
       some(_) if event.repeat => return
@@ -61,23 +61,25 @@ view Page() {
   }
 
   <main
-    class="game dark phase-{game.phase.name}"
-    class.in-season={game.season is not none}
+    class="game dark {game.screen.panel()}"
     on.keydown={press_key(event)}
     on.keyup={steering.release_key(event)}
     on.mount={fingers.listen(element)}
   >
     <div class="stage">
       <Stage/>
-      if game.phase is :racing | :paused { <Advice/> }
-      if game.finished_season is some(season) { <Petals season={season}/> }
+      if game.is_under_way { <Advice/> }
+      if game.screen is :finished(:season_over(season)) { <Petals season={season}/> }
     </div>
-    <aside class="panel" key={@screen}>
-      match game.phase {
-        :welcome => <Welcome/>
-        :ready => if game.season is some(season) { <BeforeRace season={season}/> }
-        :racing | :paused => <Racing/>
-        :finished => <Results/>
+    <aside class="panel" key={@panel_key}>
+      match game.screen {
+        :welcome(was_turned_back) => <Welcome was_turned_back={was_turned_back}/>
+        :ready(season, was_turned_back) => <BeforeRace
+          season={season}
+          was_turned_back={was_turned_back}
+        />
+        :racing(_) | :paused(_) => <Racing/>
+        :finished(ending) => <Results ending={ending}/>
       }
     </aside>
     <dialog.ConfirmDialog/>

@@ -8,27 +8,26 @@ import ./rules/species { player }
 import ./words
 
 // This passes over the pots that the player has had, and goes round at the ends.
-pub fn move_choice(move: Move) {
-  season = game.season else return
+pub fn move_choice(season: Season, move: Move) {
   from = Int(game.race.players_pot)
   to = list_keys.item_after(move, from, Pot.all.size, :wrap, at => season.can_choose(Pot.all[at]))
   game.choose_pot(Pot.all[to else from])
 }
 
-pub view NotStarted(reason: Str) {
-  if game.was_turned_back { <p class="not-started" role="alert">{reason}</p> }
-}
-
-pub view BeforeRace(season: Season) {
+pub view BeforeRace(season: Season, was_turned_back: Bool) {
   <h1>{words.race_title(season)}</h1>
-  <NotStarted reason="Another tab has already scored that race."/>
+  if was_turned_back {
+    <p class="not-started" role="alert">"Another tab has already scored that race."</p>
+  }
   <p class="lead" aria-live="polite">
     "Wall {season.wall()}, against {season.skill.name} rivals. You start from the "
     <b class="glory">"{game.race.pot(player).label} pot"</b> "."
   </p>
   <PotChoice season={season}/>
   <div class="actions">
-    <button class="primary large" autofocus on.click={game.start()}>"Start the race"</button>
+    <button class="primary large" autofocus on.click={game.start_season_race(season)}>
+      "Start the race"
+    </button>
     <button class="large" on.click={game.leave()}>"Not now"</button>
   </div>
   <p class="record">

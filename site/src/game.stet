@@ -1,193 +1,123 @@
-// The race that's on the wall, and the passing of its time.
+// Where the game stands, which is a screen and the race on its wall, and the moves between screens.
 import page
-import ./rules/courtyard { ticks_per_second }
+import ./clock
 import ./rules/film { Film }
-import ./rules/points
 import ./rules/pots { Pot }
 import ./rules/race { Race }
-import ./rules/records { Record }
-import ./rules/report
 import ./rules/rival { Skill }
 import ./rules/season { Season }
 import ./rules/shoot { Controls }
-import ./rules/species { Species, player }
+import ./rules/species { player }
 import ./rules/trellis
 import ./saved
+import ./screen { Ending, Screen }
 import ./sound
 import ./steering
 
-// On the first screen the vines race by themselves, and rush through this much of the day.
-const opening_rush = 38 * ticks_per_second
-const most_ticks_per_frame = 60.0
-
-// A season's race is `ready` while it waits for the player to start it.
-pub type Phase = welcome | ready | racing | paused | finished
-
-pub var phase = Phase.welcome
+pub var screen = Screen.welcome(was_turned_back: false)
 
 // This is read just once, so that a choice in another tab can't change a race that's under way.
 pub var contest = saved.last_contest
 
-// If the race on the wall is a season's, this is that season as it stood before the race.
-pub var season: Season? = none
+// The race on the wall is all that remembers a choice of pot, until it's scored.
 pub var race = Race(@contest.wall)
 pub var film = Film(@race)
 
-// These are set when a season's race ends. If it didn't count, the season is as another tab left
-// it, and may be gone.
-pub var has_counted = false
-pub var season_after: Season? = none
-
-// Whether this screen is shown in place of a race that could no longer have counted.
-pub var was_turned_back = false
-
-// A frame is seldom a whole number of ticks, so the rest is carried over.
-var ticks_due = 0.0
-
-pub live wall = @season?.wall() else @contest.wall
-live rivals = @season?.skill else @contest.skill
-
-pub live finished_season = if @season_after is some(after) and after.is_over() {
-  some(after)
-} else {
-  none
+// The season whose race is about to start or under way, if there is one.
+pub live season: Season? = match @screen {
+  :ready(waiting, _) => some(waiting)
+  :racing(raced) | :paused(raced) => raced
+  :welcome(_) | :finished(_) => none
 }
 
-pub live is_steering = @phase is :racing | :paused and not @race.has_arrived(player)
+pub live wall = @season?.wall() else @contest.wall
+pub live rivals = @season?.skill else @contest.skill
+
+pub live is_under_way = @screen is :racing(_) | :paused(_)
+pub live is_steering = @is_under_way and not @race.has_arrived(player)
 
 pub fn choose_skill(skill: Skill) {
   @contest.skill = skill
   saved.remember_contest(@contest)
 }
 
-// Moves along by this many walls.
+// Moves along by this many walls, and shows the first screen if that isn't showing.
 pub fn change_wall(step: Int) {
   @contest.wall = trellis.wall_after(@contest.wall, step)
   saved.remember_contest(@contest)
-  leave()
+  if @screen is :welcome(_) { set_up(Race(@contest.wall)) } else { leave() }
 }
 
-pub fn choose_pot(pot: Pot) { begin(:ready, chosen: pot) }
+pub fn choose_pot(pot: Pot) {
+  if @screen is :ready(waiting, _) { set_up(waiting.next_race(pot)) }
+}
 
-pub fn start() {
-  if @season is some(shown) and not saved.is_waiting_at(shown) {
-    continue_season(copy shown.id)
-    @was_turned_back = true
-    return
-  }
+pub fn start_single_race() {
+  @screen = :racing(none)
+  set_up(Race(@contest.wall))
+  sound.play_start()
+}
 
-  begin(:racing, chosen: @race.players_pot)
+pub fn start_season() {
+  waiting = saved.start_season(Season(page.uuid(), @contest.wall, @contest.skill))
+  offer_race(waiting, waiting.usual_pot())
+}
+
+// Another tab may have moved the season on, or ended it.
+pub fn continue_season(id: Str, was_turned_back: Bool = false) {
+  waiting = saved.find_season(id) else return leave(was_turned_back: was_turned_back)
+  offer_race(waiting, waiting.usual_pot(), was_turned_back: was_turned_back)
+}
+
+fn offer_race(waiting: Season, pot: Pot, was_turned_back: Bool = false) {
+  @screen = :ready(waiting, was_turned_back)
+  set_up(waiting.next_race(pot))
+}
+
+pub fn start_season_race(shown: Season) {
+  if not saved.is_waiting_at(shown) { return continue_season(shown.id, was_turned_back: true) }
+  @screen = :racing(shown)
+  set_up(shown.next_race(@race.players_pot))
   sound.play_start()
 }
 
 // The choice of pot is kept, unless another tab has moved the season on from this race.
 pub fn start_again() {
-  raced = @season else return start()
+  raced = copy @season else return start_single_race()
   if saved.is_waiting_at(raced) {
-    choose_pot(@race.players_pot)
+    offer_race(raced, @race.players_pot)
   } else {
-    continue_season(copy raced.id)
+    continue_season(raced.id)
   }
 }
 
-pub fn leave() {
-  @season = none
-  begin(:welcome)
-}
-
-pub fn start_season() {
-  @season = saved.start_season(Season(page.uuid(), @contest.wall, @contest.skill))
-  begin(:ready)
-}
-
-// Another tab may have moved the season on, or ended it.
-pub fn continue_season(id: Str) {
-  @season = saved.find_season(id)
-  begin(if @season is none { :welcome } else { :ready })
-}
-
-// The race on the wall is all that remembers a choice of pot, until it's scored.
-fn begin(next: Phase, chosen: Pot? = none) {
-  @race = if @season is some(season) {
-    season.next_race(chosen else season.usual_pot())
-  } else {
-    Race(@contest.wall)
-  }
-
-  @film = Film(@race)
-  @season_after = none
-  @ticks_due = 0.0
-
-  // The reason stays while a pot or a wall is chosen, so that the buttons don't move.
-  if next != @phase { @was_turned_back = false }
-  @phase = next
-  steering.reset()
+pub fn leave(was_turned_back: Bool = false) {
+  @screen = :welcome(was_turned_back)
+  set_up(Race(@contest.wall))
 }
 
 pub fn pause() {
-  if @phase == :racing { @phase = :paused }
+  if @screen is :racing(raced) { @screen = :paused(raced) }
   steering.drop_everything()
 }
 
 pub fn resume() {
-  if @phase == :paused { @phase = :racing }
+  if @screen is :paused(raced) { @screen = :racing(raced) }
 }
 
-pub fn pass_time(seconds: F64) {
-  @ticks_due += min(seconds * speed() * F64(ticks_per_second), most_ticks_per_frame)
-  while @ticks_due >= 1.0 and not @race.is_over() {
-    @ticks_due -= 1.0
-    advance()
-  }
+pub fn show_results(ending: Ending) { @screen = :finished(ending) }
 
-  if @phase == :racing and @race.is_over() { finish() }
+// This leaves the screen as it is. So the reason for turning back stays while a wall or a pot is
+// chosen, and the buttons under it don't move.
+fn set_up(take fresh: Race) {
+  @race = fresh
+  @film = Film(@race)
+  clock.reset()
+  steering.reset()
 }
 
-fn finish() {
-  @phase = :finished
-  raced = @season else return
-  scored = saved.score_race(raced, @race.players_pot, points.card_for(@race, @film))
-  @has_counted = scored is not none
-  @season_after = scored else saved.find_season(raced.id)
-  if @finished_season?.champions().has(player) == true { sound.play_fanfare() }
-}
-
-// Once the player has arrived, the stragglers are hurried along.
-fn speed() -> F64 {
-  match @phase {
-    :welcome => if @race.tick < opening_rush { 20.0 } else { 1.0 }
-    :racing => if @is_steering { 1.0 } else { 10.0 }
-    :ready | :paused | :finished => 0.0
-  }
-}
-
-fn advance() {
-  controls = Species.all.map(species => controls_of(species))
-  catches = @race.vine(player).shoot.catches.size
+// Moves the race on by one tick. The first screen's race has no time-lapse, so it isn't filmed.
+pub fn advance(controls: [Controls]) {
   @race.advance(controls)
-  if @phase == :welcome { return }
-  @film.watch(@race)
-  if @race.vine(player).shoot.catches.size > catches {
-    sound.play_catch(report.percent_climbed(@race, player))
-  }
-
-  if @race.arrivals.get(player) == @race.tick { arrive() }
-}
-
-fn arrive() {
-  is_won = @race.place(player) == 1
-  sound.play_arrival(is_won)
-  if @season is not none { return }
-  saved.remember_finish(Record {
-    wall: @contest.wall,
-    skill: @contest.skill,
-    ticks: @race.tick,
-    is_won,
-  })
-}
-
-fn controls_of(species: Species) -> Controls {
-  if @phase == :welcome { return rival.controls(@race, species, :keen) }
-  if species == player { return steering.controls_for_next_tick() }
-  rival.controls(@race, species, @rivals)
+  if @is_under_way { @film.watch(@race) }
 }

@@ -34,7 +34,7 @@ pub view Racing() {
     <button on.click={game.pause()}><Icon name={icons.pause}/>"Pause"</button>
   </div>
   <HowToPlay/>
-  if game.phase == :paused { <Paused/> }
+  if game.screen is :paused(_) { <Paused/> }
 }
 
 view Standing(species: Species) {

@@ -5,7 +5,8 @@ import ./bests { BestTime }
 import ./ceremony { Ceremony }
 import ./game
 import ./rules/species { Species, player }
-import ./season_results { NotCounted, SeasonActions, SeasonTable }
+import ./screen { Ending }
+import ./season_results { BackToStart, NextRace, NotCounted, SeasonTable }
 import ./time_lapse { TimeLapse }
 import ./words
 
@@ -22,34 +23,64 @@ fn row_for(species: Species) -> Row {
   }
 }
 
-pub view Results() {
+pub view Results(ending: Ending) {
+  match ending {
+    :single_race => {
+      <Verdict/>
+      <RaceSummary/>
+      <TimeLapse/>
+      <div class="actions">
+        <button class="primary" on.click={game.start_single_race()}>"Race again"</button>
+        <button on.click={game.change_wall(1)}>"Next wall"</button>
+        <button on.click={game.leave()}>"Change rivals"</button>
+      </div>
+      <BestTime contest={game.contest}/>
+    }
+    :scored(season) => {
+      <Verdict/>
+      <RaceSummary/>
+      <SeasonTable season={season}/>
+      <NextRace season={season}/>
+      <TimeLapse/>
+    }
+    :season_over(season) => {
+      <Ceremony season={season}/>
+      <RaceSummary/>
+      <SeasonTable season={season}/>
+      <BackToStart/>
+      <TimeLapse/>
+    }
+    :already_scored(season) => {
+      <Verdict/>
+      <NotCounted/>
+      <RaceSummary/>
+      <SeasonTable season={season}/>
+      <NextRace season={season}/>
+      <TimeLapse/>
+    }
+    :season_gone => {
+      <Verdict/>
+      <NotCounted/>
+      <RaceSummary/>
+      <BackToStart/>
+      <TimeLapse/>
+    }
+  }
+}
+
+// The focus comes to the heading, so that a late press of Space doesn't start another race.
+view Verdict() {
+  <h1 tabindex="-1" autofocus>{words.verdict(game.race)}</h1>
+}
+
+view RaceSummary() {
   live ledger = game.race.vine(player).ledger
 
-  // The focus comes to the heading, so that a late press of Space doesn't start another race.
-  if game.finished_season is some(season) {
-    <Ceremony season={season}/>
-  } else {
-    <h1 tabindex="-1" autofocus>{words.verdict(game.race)}</h1>
-  }
-  if game.season is not none and not game.has_counted { <NotCounted/> }
   <p class="summary">
     "Your leaves earned {@ledger.earned().with_commas()} units of growth, "
     "and you spent {@ledger.spent.with_commas()}."
   </p>
   <Placings/>
-  if game.season is none {
-    <TimeLapse/>
-    <div class="actions">
-      <button class="primary" on.click={game.start()}>"Race again"</button>
-      <button on.click={game.change_wall(1)}>"Next wall"</button>
-      <button on.click={game.leave()}>"Change rivals"</button>
-    </div>
-    <BestTime contest={game.contest}/>
-  } else {
-    if game.season_after is some(season) { <SeasonTable season={season}/> }
-    <SeasonActions/>
-    <TimeLapse/>
-  }
 }
 
 view Placings() {

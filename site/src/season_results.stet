@@ -58,13 +58,15 @@ pub view NotCounted() {
   </p>
 }
 
-pub view SeasonActions() {
+pub view NextRace(season: Season) {
   <div class="actions">
-    if game.season_after is some(season) and not season.is_over() {
-      <button class="primary" on.click={game.continue_season(season.id)}>"Next race"</button>
-      <button on.click={game.leave()}>"Not now"</button>
-    } else {
-      <button class="primary" on.click={game.leave()}>"Back to the start"</button>
-    }
+    <button class="primary" on.click={game.continue_season(season.id)}>"Next race"</button>
+    <button on.click={game.leave()}>"Not now"</button>
+  </div>
+}
+
+pub view BackToStart() {
+  <div class="actions">
+    <button class="primary" on.click={game.leave()}>"Back to the start"</button>
   </div>
 }

@@ -1,5 +1,6 @@
 // The canvas, and the loop that paints each frame on it.
 import browser
+import ./clock
 import ./game
 import ./paint/aim
 import ./paint/camera { Camera }
@@ -39,11 +40,16 @@ fn animate(canvas: HTMLCanvasElement) {
     // A hidden tab gets no frames, so a long gap counts as a short one.
     seconds = min(now - last_frame, 250.0) / 1000.0
     last_frame = now
-    if game.phase == :racing {
+    if game.screen is :racing(_) {
       steering.follow_pointer(camera, game.race.vine(player).shoot)
     }
 
-    if game.phase == :finished { time_lapse.pass_time(seconds) } else { game.pass_time(seconds) }
+    if game.screen is :finished(_) {
+      time_lapse.pass_time(seconds)
+    } else {
+      clock.pass_time(seconds)
+    }
+
     camera = camera.eased_toward(wanted_camera(canvas), seconds)
     paint(easel, camera)
   }
@@ -58,7 +64,7 @@ fn wanted_camera(canvas: HTMLCanvasElement) -> Camera {
 fn paint(easel: Easel, camera: Camera) {
   easel.frame(camera, min(window.device_pixel_ratio, 2.0))
   easel.paint(current_scene(), camera)
-  if game.phase == :ready {
+  if game.screen is :ready(_, _) {
     aim.paint_pot_marker(easel.pen, courtyard.rim(game.race.pot(player)), camera)
   }
 
@@ -69,7 +75,7 @@ fn paint(easel: Easel, camera: Camera) {
 }
 
 fn current_scene() -> Scene {
-  if game.phase == :finished {
+  if game.screen is :finished(_) {
     game.film.scene(time_lapse.frame, game.race)
   } else {
     Scene(game.race)

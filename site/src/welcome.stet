@@ -1,13 +1,12 @@
 // The panel on the first screen.
 import icons { Icon }
 import widgets/shortcuts { KeyCaps }
-import ./before_race { NotStarted }
 import ./bests { BestTime }
 import ./game
 import ./rules/rival { Skill }
 import ./season_offer { SeasonOffer }
 
-pub view Welcome() {
+pub view Welcome(was_turned_back: Bool) {
   <h1>"Race for the Sun Patch"</h1>
   <p class="lead">
     "You're the " <b class="glory">"morning glory"</b>
@@ -35,8 +34,12 @@ pub view Welcome() {
       }
     </div>
   </div>
-  <NotStarted reason="Another tab has finished or abandoned that season."/>
-  <button class="primary large" autofocus on.click={game.start()}>"Start climbing"</button>
+  if was_turned_back {
+    <p class="not-started" role="alert">"Another tab has finished or abandoned that season."</p>
+  }
+  <button class="primary large" autofocus on.click={game.start_single_race()}>
+    "Start climbing"
+  </button>
   <BestTime contest={game.contest}/>
   <SeasonOffer/>
   <HowToPlay/>
