@@ -13,6 +13,7 @@
 
 body { margin: 0; background: var(--hedge) }
 
+/* .game also has a class for the panel that it shows, such as .welcome (Screen.panel). */
 .game {
   display: grid;
   grid-template: minmax(0, 1fr) / minmax(0, 1fr) 380px;
@@ -37,6 +38,12 @@ body { margin: 0; background: var(--hedge) }
 
 .lead { font-size: 1.08rem }
 .lead b { color: var(--flower) }
+
+/* The small print is a best time or season, a hint on how to choose, or a note on the scoring. */
+.record, .hint, .footnote { font-size: 0.85rem; color: var(--sage); text-align: center }
+
+/* This says that another tab got in first. */
+.notice { padding: 8px 12px; border-radius: 10px; background: #57479c }
 
 .setting { display: flex; align-items: center; justify-content: space-between; gap: 12px }
 .actions { display: flex; flex-wrap: wrap; gap: 8px }
@@ -91,22 +98,27 @@ progress::-moz-progress-bar { background: var(--flower, var(--sun)) }
 
 .placings { --border: #ffffff1c; margin: 0; padding: 0 }
 .placings :is(table, thead, tr, th, td) { background: none }
+
+/* All that sets a cell's size is here. A season's rows are always tight, since it has two tables to
+   show, and a single race's are tight where the wall is above the panel. The narrowest phones need
+   smaller cells to keep every column in view. */
 .placings :is(th, td) { padding-inline: 5px; font-size: 0.875rem; white-space: nowrap }
+.season-results .placings :is(th, td) { height: auto; padding-block: 4px }
+@media (width < 820px) and (orientation: portrait), (width < 560px) {
+  .single-results .placings :is(th, td) { height: auto; padding-block: 3px }
+}
+@media (width < 360px) { .placings :is(th, td) { padding-inline: 3px; font-size: 0.8rem } }
 
 /* Where room is short a name takes two lines, so that no figure is pushed out of view. */
 .placings b { color: var(--flower); white-space: normal }
 
-.season-results .placings :is(th, td) { height: auto; padding-block: 4px }
 .season-table { display: grid; gap: 4px }
-.season-table .record { text-align: end }
+.season-table .footnote { text-align: end }
 .bonus { font-weight: 700; color: var(--sun) }
-.not-counted, .not-started { padding: 8px 12px; border-radius: 10px; background: #57479c }
 
 .time-lapse h2 { margin: 0; font-size: 1.15rem; color: var(--sun) }
 .time-lapse input { flex: 1; min-width: 0 }
 .time-lapse p { width: 3.2em; text-align: end }
-
-.record { font-size: 0.85rem; color: var(--sage); text-align: center }
 
 .pot-choice { display: grid; gap: 6px; text-wrap: balance }
 .line-up { display: grid; grid-template-columns: repeat(4, minmax(0, 1fr)); gap: 6px }
@@ -133,6 +145,12 @@ progress::-moz-progress-bar { background: var(--flower, var(--sun)) }
 
 /* A pot that the player has had still has to show which rival is in it. */
 .line-up button:disabled { opacity: 1; background: none; outline: 1px dashed #ffffff38; outline-offset: -1px }
+
+/* The pots keep their names on the narrowest phones. */
+@media (width < 360px) {
+  .line-up { gap: 4px }
+  .line-up button { font-size: 0.72rem }
+}
 
 .ceremony {
   padding: 12px;
@@ -161,19 +179,19 @@ progress::-moz-progress-bar { background: var(--flower, var(--sun)) }
 /* On a narrow screen, the wall goes above the panel. */
 @media (width < 820px) and (orientation: portrait), (width < 560px) {
   .game { grid-template: minmax(0, 1fr) auto / minmax(0, 1fr) }
-  .panel { max-height: 48dvh; gap: 10px; padding: 12px 14px }
-  :is(.welcome, .season-results) .panel { max-height: 64dvh }
-  .before-race .panel { max-height: clamp(48dvh, 340px, 70dvh) }
+  .panel { gap: 10px; padding: 12px 14px }
   .panel h1 { font-size: 1.7rem }
-  .placings :is(th, td) { height: auto; padding-block: 3px }
-  :is(.single-results, .season-results) .summary { order: 1 }
-}
+  .summary { order: 1 }
 
-/* The tables keep every column in view on the narrowest phones, and the pots their names. */
-@media (width < 360px) {
-  .line-up { gap: 4px }
-  .line-up button { font-size: 0.72rem }
-  .placings :is(th, td) { padding-inline: 3px; font-size: 0.8rem }
+  /* The wall keeps over half of the window while it's raced on, or has a time-lapse to show. */
+  :is(.racing, .single-results) .panel { max-height: 48dvh }
+
+  /* These have more to read before their last buttons: a season's offer, or a second table. */
+  :is(.welcome, .season-results) .panel { max-height: 64dvh }
+
+  /* It takes 340px to show everything down to "Start the race". A tall window can spare as much as
+     it does in a race, and a short one still leaves 30% for the pots on the wall. */
+  .before-race .panel { max-height: clamp(48dvh, 340px, 70dvh) }
 }
 
 /* Where room is short, a race keeps just what's needed at a glance. */
@@ -189,8 +207,8 @@ progress::-moz-progress-bar { background: var(--flower, var(--sun)) }
   .before-race .panel { gap: 8px; padding-block: 10px }
   .before-race .panel h1 { font-size: 1.4rem }
   .before-race .lead { font-size: 0.95rem; line-height: 1.3 }
-  .pot-choice .record { font-size: 0.78rem }
-  .not-started { padding: 4px 8px; font-size: 0.85rem; line-height: 1.3 }
+  .hint { font-size: 0.78rem }
+  :is(.welcome, .before-race) .notice { padding: 4px 8px; font-size: 0.85rem; line-height: 1.3 }
 
   /* At the bottom it would hide the seedling. This is just below the sun patch's signpost. */
   .advice { inset: 6% 6px auto; padding: 3px 10px; font-size: 0.75rem; line-height: 1.2 }

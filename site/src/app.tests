@@ -140,11 +140,11 @@ test "however it's reached, the screen before a race opens in view, and a race a
   tab.store(:local, "season", season_text(97, "ruthless", ["1 2 3 4"; 3]))
   tap_after_scrolling_down(tab, "Start the race")
   expect_opens_in_view(tab, height)
-  expect is_in_view(tab, css(".not-started"), height)
+  expect is_in_view(tab, css(".notice"), height)
 
   tab.store(:local, "season", "\{}")
   tap_after_scrolling_down(tab, "Start the race")
-  expect is_in_view(tab, css(".not-started"), height) and is_in_view(tab, "Start climbing", height)
+  expect is_in_view(tab, css(".notice"), height) and is_in_view(tab, "Start climbing", height)
 }
 
 test "the wall still shows on half of a phone's screen" {

@@ -17,7 +17,7 @@ pub fn move_choice(season: Season, move: Move) {
 pub view BeforeRace(season: Season, was_turned_back: Bool) {
   <h1>{words.race_title(season)}</h1>
   if was_turned_back {
-    <p class="not-started" role="alert">"Another tab has already scored that race."</p>
+    <p class="notice" role="alert">"Another tab has already scored that race."</p>
   }
   <p class="lead" aria-live="polite">
     "Wall {season.wall()}, against {season.skill.name} rivals. You start from the "
@@ -30,7 +30,7 @@ pub view BeforeRace(season: Season, was_turned_back: Bool) {
     </button>
     <button class="large" on.click={game.leave()}>"Not now"</button>
   </div>
-  <p class="record">
+  <p class="footnote">
     "Places score 5, 3, 2 and 1. Of the vines that arrive, the one with the most Shading gets 2 more."
   </p>
 }
@@ -58,7 +58,7 @@ view PotChoice(season: Season) {
         </button>
       }
     </div>
-    <p class="record">
+    <p class="hint">
       if season.round() == round_count - 1 {
         "This is the only pot that you haven't had."
       } else {

@@ -42,7 +42,7 @@ pub view SeasonTable(season: Season) {
         }
       }
     </data_table.Table>
-    <p class="record">
+    <p class="footnote">
       <span class="bonus">"*"</span> " includes {bonus_points} for the most Shading"
     </p>
   </section>
@@ -53,7 +53,7 @@ view Points(score: Score) {
 }
 
 pub view NotCounted() {
-  <p class="not-counted" role="alert">
+  <p class="notice" role="alert">
     <b>"This race didn't count."</b> " Another tab had already scored it, or abandoned the season."
   </p>
 }

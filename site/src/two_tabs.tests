@@ -28,11 +28,11 @@ test "a race that another tab has scored doesn't start, and the season is shown 
   race_straight_up(first)
   second.click("Start the race")
   expect second.texts(css("h1")) == ["Race 2 of 4"]
-  expect second.texts(css(".not-started")) == ["Another tab has already scored that race."]
+  expect second.texts(css(".notice")) == ["Another tab has already scored that race."]
   expect pots_on_offer(second) == [2, 3, 4] and second.texts(css(".lead b")) == ["second pot"]
 
   second.click("Start the race")
-  expect second.texts(css("h1")) == ["Wall 2"] and not second.is_visible(css(".not-started"))
+  expect second.texts(css("h1")) == ["Wall 2"] and not second.is_visible(css(".notice"))
 }
 
 test "a race doesn't start if another tab has abandoned its season, even for one just like it" {
@@ -42,7 +42,7 @@ test "a race doesn't start if another tab has abandoned its season, even for one
   if each(false, true) { first.click("Start a season") }
   second.click("Start the race")
   expect second.is_visible("Start climbing")
-  expect second.texts(css(".not-started")) == ["Another tab has finished or abandoned that season."]
+  expect second.texts(css(".notice")) == ["Another tab has finished or abandoned that season."]
 }
 
 test "whatever another tab has saved, a race starts just if the saved season is waiting at it" {
@@ -67,7 +67,7 @@ test "whatever another tab has saved, a race starts just if the saved season is 
     tab.store(:local, "season", text)
     tab.click("Start the race")
     expect tab.is_visible("Pause") == (now == round) and tab.stored(:local, "season") == text
-    expect tab.is_visible(css(".not-started")) == (now != round)
+    expect tab.is_visible(css(".notice")) == (now != round)
     if now is none { expect tab.is_visible("Start climbing") }
     if now is some(later) and later != round {
       expect tab.texts(css("h1")) == ["Race {later + 1} of 4"]
@@ -83,10 +83,10 @@ test "the reason that a race didn't start stays while a pot is chosen, and goes 
   tab.store(:local, "season", season_after(1))
   tab.click("Start the race")
   tab.click(pot_button(3))
-  expect tab.is_visible(css(".not-started"))
+  expect tab.is_visible(css(".notice"))
   for button in ["Not now", "Continue season"] {
     tab.click(button)
-    expect not tab.is_visible(css(".not-started"))
+    expect not tab.is_visible(css(".notice"))
   }
 }
 
@@ -96,14 +96,13 @@ test "the reason that a season is gone stays while a wall and rivals are chosen,
   leave_and_abandon(second)
   for button in ["Start the race", "Next wall", "Keen"] {
     first.click(button)
-    expect first.texts(css(".not-started"))
-      == ["Another tab has finished or abandoned that season."]
+    expect first.texts(css(".notice")) == ["Another tab has finished or abandoned that season."]
   }
 
   first.click("Start climbing")
   expect first.texts(css("h1")) == ["Wall 2"]
   for button in ["Pause", "Leave the race"] { first.click(button) }
-  expect first.is_visible("Start climbing") and not first.is_visible(css(".not-started"))
+  expect first.is_visible("Start climbing") and not first.is_visible(css(".notice"))
 }
 
 test "starting again shows the first screen, with no reason, if another tab abandoned the season" {
@@ -114,7 +113,7 @@ test "starting again shows the first screen, with no reason, if another tab aban
   leave_and_abandon(second)
   if has_another { second.click("Start a season") }
   first.click("Start again")
-  expect first.is_visible("Start climbing") and not first.is_visible(css(".not-started"))
+  expect first.is_visible("Start climbing") and not first.is_visible(css(".notice"))
   expect first.is_visible("Continue season") == has_another
   expect first.is_visible("Start a season") != has_another
 }
@@ -138,11 +137,11 @@ fn expect_only_first_scored(first: BrowserTab, second: BrowserTab) {
   for tab in [first, second] { tab.click("Start the race") }
   second.press("space")
   climb_straight_up(first)
-  expect second.is_visible("Pause") and not first.is_visible(css(".not-counted"))
+  expect second.is_visible("Pause") and not first.is_visible(css(".notice"))
   (rows, kept) = (table_rows(first), first.stored(:local, "season"))
 
   wait_for_results(second)
-  expect second.has_text(css(".not-counted"), "This race didn't count.")
+  expect second.has_text(css(".notice"), "This race didn't count.")
   expect table_rows(second) == rows and table_rows(first) == rows
   expect second.stored(:local, "season") == kept
 }
@@ -179,7 +178,7 @@ test "a last race sets no record if another tab has abandoned its season, or sta
   left = each("\{}", season_text(1, "gentle", ["1 2 3 4"; 3]).replace("kept", "newer"))
   tab.store(:local, "season", left)
   climb_straight_up(tab)
-  expect tab.has_text(css(".not-counted"), "This race didn't count.")
+  expect tab.has_text(css(".notice"), "This race didn't count.")
   expect table_rows(tab).is_empty() and tab.stored(:local, "season") == left
 
   tab.click("Back to the start")

@@ -35,7 +35,7 @@ pub view Welcome(was_turned_back: Bool) {
     </div>
   </div>
   if was_turned_back {
-    <p class="not-started" role="alert">"Another tab has finished or abandoned that season."</p>
+    <p class="notice" role="alert">"Another tab has finished or abandoned that season."</p>
   }
   <button class="primary large" autofocus on.click={game.start_single_race()}>
     "Start climbing"
