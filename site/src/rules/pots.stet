@@ -38,11 +38,6 @@ pub proof fn rivals_keep_their_order(players_pot: Pot) {
   claim is_next(pot_of(:bindweed, players_pot), pot_of(:susan, players_pot))
 }
 
-// When the player moves one pot to the right, so does every vine.
-pub proof fn moves_right(species: Species, before: Pot, after: Pot) {
-  claim if is_next(before, after) { is_next(pot_of(species, before), pot_of(species, after)) }
-}
-
 pub proof fn is_fair(species: Species, other: Species, pot: Pot) {
   // Just one of the player's pots puts a vine in this one.
   claim any players_pot: Pot { pot_of(species, players_pot) == pot }

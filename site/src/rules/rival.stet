@@ -6,6 +6,7 @@ import ./headway
 import ./race { Race }
 import ./shoot { Controls, Shoot, crossing_stride, keeps_to_forecast }
 import ./species { Species }
+import ./support { Support }
 import ./sweep { Hold, Sweep, shortest_reach }
 import ./vector { Vector }
 
@@ -37,7 +38,8 @@ const ticks_per_climb = 2.2
 const safe_lead = 50.0
 const sample_spacing = 16.0
 
-// What a rival circles with until it has chosen a sweep.
+// What a rival circles with while it has no aim. It's as narrow as can be, so that it seldom
+// catches anything by accident.
 const idle_sweep = Sweep { reach: shortest_reach }
 
 const sweeps_to_try = [60, 95, 130, 170].flat_map(reach => {
@@ -66,7 +68,6 @@ spec fn can_move_on(race: Race, species: Species) -> Bool {
 }
 
 // A rival that doesn't plan ahead circles idly at the end of each support, until its next thought.
-// That comes early if it's on course for a catch that it hasn't chosen, or for a third catch.
 pub fn controls(race: Race, species: Species, skill: Skill) -> Controls {
   // A rival that could catch something else is never on course for a third catch.
   claim if can_move_on(race, species) { not would_catch_third_time(race, species, result.sweep) }
@@ -86,15 +87,34 @@ pub fn controls(race: Race, species: Species, skill: Skill) -> Controls {
   }
 
   shoot = race.vine(species).shoot
-  keeps_aim = skill.plans_ahead or shoot.activity == :circling
-  habit = Controls { sweep: if keeps_aim { shoot.sweep } else { idle_sweep } }
-  is_thinking = race.tick % skill.ticks_per_thought == Int(species)
-    or (shoot.activity == :circling
-      and headway.of_sweep(habit.sweep, shoot, race.trellis) is some(course)
-      and (habit.sweep == idle_sweep or course == :third_catch))
+  aim = remembered_aim(shoot, skill)
+  habit = Controls { sweep: aim else idle_sweep }
+  is_thinking =
+    is_turn_to_think(race.tick, species, skill) or must_think_early(aim, shoot, race.trellis)
   if not is_thinking or race.has_arrived(species) { return habit }
 
   Mind(race, species, skill).decide() else habit
+}
+
+// A rival has no memory but the sweep that it last gave its shoot, so if that's the idle one, it
+// has no aim. One that doesn't plan ahead also forgets its aim whenever it isn't circling.
+fn remembered_aim(shoot: Shoot, skill: Skill) -> Sweep? {
+  keeps_aim = skill.plans_ahead or shoot.activity == :circling
+  if keeps_aim and shoot.sweep != idle_sweep { shoot.sweep } else { none }
+}
+
+// Each species thinks one tick after the one before. A thought tries dozens of sweeps, so this
+// keeps them from all falling in the same tick.
+fn is_turn_to_think(tick: Int, species: Species, skill: Skill) -> Bool {
+  tick % skill.ticks_per_thought == Int(species)
+}
+
+// A circling rival can't wait for its turn if it's on course for a catch that it doesn't want.
+fn must_think_early(aim: Sweep?, shoot: Shoot, trellis: [Support]) -> Bool {
+  if shoot.activity != :circling { return false }
+  course = headway.of_sweep(aim else idle_sweep, shoot, trellis) else return false
+  is_unchosen = aim is none
+  is_unchosen or course == :third_catch
 }
 
 // So the catch that it really makes is no third catch. `after` is the rival's shoot one tick later,

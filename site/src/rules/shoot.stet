@@ -3,18 +3,16 @@
 import ./courtyard
 import ./plant { Node, Plant, has_grown_from }
 import ./pots { Pot }
+import ./seedling
 import ./species { Species }
 import ./support { Support }
-import ./sweep { Forecast, Hold, Sweep, is_in_reach, touched, widest_sweeps }
+import ./sweep { Forecast, Hold, Sweep, is_in_reach, touched }
 import ./vector { Vector, is_within_step }
 
 // A stem with nothing to lean on has to be stouter, so a unit makes less of it.
 pub const crossing_stride = 0.16
 const coil_width = 4.5
 const coil_turn = 0.21
-
-// A climb of this much turns a near miss into a catch that's easy to find.
-const seedling_step = 5.0
 
 pub type Activity = circling | crossing | twining
 
@@ -32,7 +30,7 @@ pub type Shoot {
   pub readonly catches: List<Int> = [],
   pub readonly units_grown: Int = 0,
   coil_angle: F64 = 0.0,
-  // A seedling doesn't stop on its first cane until it's here.
+  // A seedling that lets go climbs on to here, so that it's never at a dead end (seedling.stet).
   lowest_stop: Vector,
 }
 
@@ -44,19 +42,8 @@ pub fn Shoot.new(species: Species, pot: Pot, trellis: [Support]) -> Shoot {
   root = courtyard.rim(pot)
   hold = Hold { support: Int(pot), at: root }
   goal = trellis[hold.support].top
-  lowest_stop = first_place_with_catch(hold, goal, trellis)
+  lowest_stop = seedling.lowest_stop(hold, goal, trellis)
   Shoot { plant: Plant(species, root), hold, goal, stem_end: root, tip: root, lowest_stop }
-}
-
-// This is the pot's rim, except on a few walls, where nothing can be caught from there.
-fn first_place_with_catch(rim: Hold, top: Vector, trellis: [Support]) -> Vector {
-  var hold = rim
-  while hold.at != top
-      and widest_sweeps.all(sweep => sweep.forecast(hold, hold.at, trellis) is none) {
-    hold.at = hold.at.toward(top, seedling_step)
-  }
-
-  hold.at
 }
 
 pub spec fn Shoot.is_planted_in(self, pot: Pot) -> Bool {
