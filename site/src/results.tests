@@ -34,6 +34,16 @@ test "the results are those of the race that was played, against the rivals that
     == ["Your leaves earned {earned} units of growth, and you spent {spent}."]
 }
 
+test "the first race in README.md goes as it says" {
+  set_time_limit(180s)
+  tab = open_game()
+  tab.press("enter")
+  wait(each(250ms, 3s))
+  climb_straight_up(tab)
+  expect tab.texts(css("h1")) == ["The sun patch is yours!"]
+  expect tab.texts(css("tbody tr"))[0].starts_with("1. You 41.3 s")
+}
+
 test "racing again is on the same wall, and the same steering gives the same results" {
   set_time_limit(300s)
   tab = open_game()
